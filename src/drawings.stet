@@ -71,7 +71,9 @@ pub fn choose(drawings: [Drawing], form: Form) -> Drawing? {
   claim (result is not none) == drawings.any(drawing => drawing.suits(form.variant))
   claim if result is some(best) { drawings.has(best) and best.suits(form.variant) }
   claim if result is some(best) {
-    every other in drawings { if other.suits(form.variant) { best.rank(form) <= other.rank(form) } }
+    every other in drawings {
+      if other.suits(form.variant) { best.rank(form) <= other.rank(form) }
+    }
   }
 
   // A light desktop never gets a dark drawing, or the other way round.

@@ -1,0 +1,63 @@
+// A theme's index, and the order in which a theme and its ancestors are searched.
+import json { Json }
+import ./drawings { Drawing }
+import ./names { Id, Name }
+
+// `icons` is required, so that other JSON, such as a proxy's error, isn't read as an empty theme.
+pub data Index {
+  parents: List<Id> = [],
+  icons: Map<Name, List<Drawing>>,
+  aliases: Map<Name, Name> = Map(),
+}
+
+pub Index is Json
+
+pub data Theme { id: Id, index: Index }
+
+// The themes that have been read, in search order: the artist's, then its first parent with all of
+// that one's ancestors, then its second parent, and so on. Each comes once.
+//
+// It grows only at the end, and only by an answer about `next`. So a theme that doesn't answer is
+// never passed over, and no index can get ahead of another by arriving first.
+pub type Lineage {
+  pub readonly themes: List<Theme> = [],
+  pub readonly absent: List<Id> = [],  // the parents that don't exist
+  waiting: List<Id> = [],              // The last is the next to be searched.
+  visited: Set<Id> = Set(),
+}
+
+pub fn Lineage.new(take theme: Id) -> Lineage { Lineage { waiting: [theme] } }
+
+// Returns the theme to read next, or none if they've all been read.
+pub fn Lineage.next(self) -> Id? { @waiting.last() }
+
+pub fn Lineage.is_complete(self) -> Bool { @waiting.is_empty() }
+
+// Takes the index of the theme that `next` names.
+pub fn Lineage.add(edit self, take index: Index) {
+  require not @is_complete()
+
+  id = @visit_next()
+  @waiting.append(index.parents.reversed())
+  @themes.push(Theme { id, index })
+  @drop_visited()
+}
+
+// Goes on without the theme that `next` names. This is only for one that's known not to exist.
+pub fn Lineage.skip_absent(edit self) {
+  require not @is_complete()
+
+  id = @visit_next()
+  @absent.push(id)
+  @drop_visited()
+}
+
+fn Lineage.visit_next(edit self) -> Id {
+  id = @waiting.pop() else panic("a theme is waiting")
+  @visited.add(id)
+  id
+}
+
+fn Lineage.drop_visited(edit self) {
+  while @waiting.last() is some(id) and @visited.has(id) { _ = @waiting.pop() }
+}
