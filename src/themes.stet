@@ -1,6 +1,6 @@
 // A theme's index, and the order in which a theme and its ancestors are searched.
 import json { Json }
-import ./drawings { Drawing }
+import ./drawings { Drawing, Variant }
 import ./names { Id, Name }
 
 // `icons` is required, so that other JSON, such as a proxy's error, isn't read as an empty theme.
@@ -13,6 +13,11 @@ pub data Index {
 pub Index is Json
 
 pub data Theme { id: Id, index: Index }
+
+// Whether the theme has a drawing of this name, in any size, that suits the variant.
+pub fn Theme.draws(self, name: Name, variant: Variant) -> Bool {
+  @index.icons.get(name) is some(drawn) and drawn.any(drawing => drawing.suits(variant))
+}
 
 // The themes that have been read, in search order: the artist's, then its first parent with all of
 // that one's ancestors, then its second parent, and so on. Each comes once.
