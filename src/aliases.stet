@@ -20,6 +20,8 @@ pub fn look_up(lineage: [Theme], name: Name, variant: Variant) -> Entry {
 // name's entry, so if it's an alias, it leads back to one of `names`.
 pub data Trail { names: List<Name>, end: Entry }
 
+pub fn Trail.last_name(self) -> Name { @names[@names.size - 1] }
+
 pub fn follow(lineage: [Theme], name: Name, variant: Variant) -> Trail {
   var trail: List<Name> = [name], seen = Set<Name>()
   loop {
