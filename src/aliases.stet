@@ -6,8 +6,18 @@ import ./themes { Theme }
 // What the nearest theme that knows a name has for it. A theme is given by its position.
 pub type Entry = drawn(theme: Size) | alias(target: Name) | absent
 
+spec fn knows(theme: Theme, name: Name, variant: Variant) -> Bool {
+  theme.draws(name, variant) or theme.index.aliases.has(name)
+}
+
 // Within one theme, a drawing beats an alias.
 pub fn look_up(lineage: [Theme], name: Name, variant: Variant) -> Entry {
+  claim match lineage.find_where(theme => knows(theme, name, variant)) {
+    some(at) if lineage[at].draws(name, variant) => result is :drawn(theme) and theme == at
+    some(at) => result is :alias(target) and lineage[at].index.aliases.get(name) == target
+    none => result is :absent
+  }
+
   for at, theme in lineage {
     if theme.draws(name, variant) { return :drawn(at) }
     if theme.index.aliases.get(name) is some(target) { return :alias(target) }
@@ -23,8 +33,15 @@ pub data Trail { names: List<Name>, end: Entry }
 pub fn Trail.last_name(self) -> Name { @names[@names.size - 1] }
 
 pub fn follow(lineage: [Theme], name: Name, variant: Variant) -> Trail {
+  claim is_path(lineage, name, variant, result.names)
+  claim result.end == look_up(lineage, result.last_name(), variant)
+  claim if result.end is :alias(target) { result.names.has(target) }
+
   var trail: List<Name> = [name], seen = Set<Name>()
   loop {
+    invariant is_path(lineage, name, variant, trail)
+    invariant every each: Name { seen.has(each) == trail[..trail.size - 1].has(each) }
+
     last = trail[trail.size - 1]
     seen.add(last)
     end = look_up(lineage, last, variant)
@@ -34,4 +51,52 @@ pub fn follow(lineage: [Theme], name: Name, variant: Variant) -> Trail {
       return Trail { names: trail, end }
     }
   }
+}
+
+// Whether `path` starts at `name`, goes from each alias to its target, and repeats no name.
+pub spec fn is_path(lineage: [Theme], name: Name, variant: Variant, path: [Name]) -> Bool {
+  path.size > 0
+    and path[0] == name
+    and every i in 1..path.size { look_up(lineage, path[i - 1], variant) == :alias(path[i]) }
+    and every i in 0..path.size {
+      every j in 0..i { path[j] != path[i] }
+    }
+}
+
+// Later themes can only extend a trail that had come to a dead end.
+pub proof fn trail_is_kept(early: [Theme], late: [Theme], name: Name, variant: Variant) {
+  require themes.begins(early, late)
+
+  claim if follow(early, name, variant).end is not :absent {
+    follow(late, name, variant) == follow(early, name, variant)
+  }
+
+  a = follow(early, name, variant)
+  b = follow(late, name, variant)
+  prove every i in 0..a.names.size {
+    if look_up(early, a.names[i], variant) is not :absent {
+      look_up(late, a.names[i], variant) == look_up(early, a.names[i], variant)
+    }
+  } by {
+    entry_is_kept(early, late, a.names[i], variant)
+  }
+
+  prove is_path(late, name, variant, a.names)
+  paths_agree(late, name, variant, a.names, b.names, min(a.names.size, b.names.size))
+}
+
+proof fn entry_is_kept(early: [Theme], late: [Theme], name: Name, variant: Variant) {
+  require themes.begins(early, late)
+
+  claim look_up(early, name, variant) is :absent
+    or look_up(late, name, variant) == look_up(early, name, variant)
+}
+
+proof fn paths_agree(lineage: [Theme], name: Name, variant: Variant, a: [Name], b: [Name], n: Int) {
+  require is_path(lineage, name, variant, a), is_path(lineage, name, variant, b)
+  require 1 <= n <= min(a.size, b.size)
+
+  claim every i in 0..n { a[i] == b[i] }
+
+  if n > 1 { paths_agree(lineage, name, variant, a, b, n - 1) }
 }

@@ -15,8 +15,35 @@ pub type Outcome = found(Pick) | missing | unknown
 
 // A shorter name is tried only once every theme is known to lack the longer one.
 pub fn resolve(lineage: Lineage, request: Request) -> Outcome {
+  // Nothing is called missing or shortened while a theme is unread, or if a theme draws it.
+  claim if result is :missing or (result is :found(pick) and pick.is_shortened) {
+    lineage.is_complete()
+      and every theme in lineage.themes { not theme.draws(request.name, request.form.variant) }
+  }
+
+  claim if lineage.is_complete() { result is not :unknown }
+
+  // The pick is the best drawing that its theme lists under its name.
+  claim if result is :found(pick) {
+    pick.theme < lineage.themes.size
+      and lineage.themes[pick.theme].index.icons.get(pick.name) is some(drawn)
+      and drawings.choose(drawn, request.form) == pick.drawing
+  }
+
+  claim locate(lineage, request.name, request.form.variant) returns _
+  claim match locate(lineage, request.name, request.form.variant) {
+    :at(theme, name) =>
+      result is :found(pick) and pick.theme == theme and pick.name == name and not pick.is_shortened
+    :nowhere => true
+    :unknown => result is :unknown
+  }
+
   var name: Name = request.name
   loop {
+    invariant name == request.name or locate(lineage, request.name, request.form.variant) returns _
+    invariant name == request.name
+      or locate(lineage, request.name, request.form.variant) is :nowhere
+
     match locate(lineage, name, request.form.variant) {
       :at(theme, drawn_name) => {
         drawing = best_drawing(lineage.themes[theme], drawn_name, request.form)
@@ -29,10 +56,42 @@ pub fn resolve(lineage: Lineage, request: Request) -> Outcome {
   }
 }
 
+// An answer that's given while some themes are unread is the one that they would have led to,
+// whatever they hold.
+pub proof fn answer_is_final(early: Lineage, late: Lineage, request: Request) {
+  require not early.is_complete(), themes.begins(early.themes, late.themes)
+
+  claim resolve(early, request) is :unknown or resolve(late, request) == resolve(early, request)
+
+  location_is_final(early, late, request.name, request.form.variant)
+}
+
+proof fn location_is_final(early: Lineage, late: Lineage, name: Name, variant: Variant) {
+  require not early.is_complete(), themes.begins(early.themes, late.themes)
+
+  claim locate(early, name, variant) is not :nowhere
+  claim locate(early, name, variant) is :unknown
+    or locate(late, name, variant) == locate(early, name, variant)
+
+  aliases.trail_is_kept(early.themes, late.themes, name, variant)
+}
+
 type Location = at(theme: Size, name: Name) | nowhere | unknown
 
 // Finds a name's drawings without shortening it.
 fn locate(lineage: Lineage, name: Name, variant: Variant) -> Location {
+  claim if result is :at(theme, drawn_name) {
+    theme < lineage.themes.size and lineage.themes[theme].draws(drawn_name, variant)
+  }
+
+  claim if result is :nowhere {
+    lineage.is_complete() and every theme in lineage.themes { not theme.draws(name, variant) }
+  }
+
+  claim if result is :unknown { not lineage.is_complete() }
+  claim aliases.follow(lineage.themes, name, variant) returns _
+  claim is_located(lineage, aliases.follow(lineage.themes, name, variant), variant, result)
+
   trail = aliases.follow(lineage.themes, name, variant)
   if trail.end is :drawn(theme) { return :at(theme, trail.last_name()) }
   if trail.end is :absent and not lineage.is_complete() { return :unknown }
@@ -45,6 +104,17 @@ fn locate(lineage: Lineage, name: Name, variant: Variant) -> Location {
   }
 
   if lineage.is_complete() { :nowhere } else { :unknown }
+}
+
+spec fn is_located(lineage: Lineage, trail: aliases.Trail, variant: Variant, at: Location) -> Bool {
+  if trail.end is :drawn(theme) { return at == :at(theme, trail.last_name()) }
+  if trail.end is :absent and not lineage.is_complete() { return at is :unknown }
+  nearest = lineage.themes.find_where(theme => trail.names.any(each => theme.draws(each, variant)))
+  match at {
+    :at(theme, name) => nearest == theme
+      and trail.names.first_where(each => lineage.themes[theme].draws(each, variant)) == name
+    :nowhere | :unknown => nearest is none
+  }
 }
 
 fn best_drawing(theme: Theme, name: Name, form: Form) -> Drawing {

@@ -19,6 +19,11 @@ pub fn Theme.draws(self, name: Name, variant: Variant) -> Bool {
   @index.icons.get(name) is some(drawn) and drawn.any(drawing => drawing.suits(variant))
 }
 
+// Whether `late` starts with all of `early`.
+pub spec fn begins(early: [Theme], late: [Theme]) -> Bool {
+  early.size <= late.size and every i in 0..early.size { identical(early[i], late[i]) }
+}
+
 // The themes that have been read, in search order: the artist's, then its first parent with all of
 // that one's ancestors, then its second parent, and so on. Each comes once.
 //
@@ -42,6 +47,9 @@ pub fn Lineage.is_complete(self) -> Bool { @waiting.is_empty() }
 pub fn Lineage.add(edit self, take index: Index) {
   require not @is_complete()
 
+  claim begins(old @themes, @themes) and @themes.size == (old @themes).size + 1
+  claim (old self).next() == @themes[@themes.size - 1].id
+
   id = @visit_next()
   @waiting.append(index.parents.reversed())
   @themes.push(Theme { id, index })
@@ -51,6 +59,8 @@ pub fn Lineage.add(edit self, take index: Index) {
 // Goes on without the theme that `next` names. This is only for one that's known not to exist.
 pub fn Lineage.skip_absent(edit self) {
   require not @is_complete()
+
+  claim identical(@themes, old @themes)
 
   id = @visit_next()
   @absent.push(id)
