@@ -13,6 +13,8 @@ pub type Variant = light | dark
 // One of the forms that an icon can be asked for in.
 pub data Form { size: IconSize, scale: Scale, variant: Variant }
 
+pub fn Form.sort_key(self) -> (Int, Int, Int) { (@size, @scale, Int(@variant)) }
+
 // A drawing with no variant suits both. One with a `max_size` is scalable, and covers the sizes
 // from `size` to `max_size` at every scale.
 pub data Drawing {

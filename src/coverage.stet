@@ -1,0 +1,25 @@
+// What each of an application's requests resolves to.
+import ./names { Id }
+import ./resolve { Outcome, Request, Status }
+import ./themes { Lineage }
+
+pub data Application { id: Id, requests: List<Request> }
+pub data Answer { request: Request, outcome: Outcome }
+
+// The answers are sorted by name and form, and a repeated request has only one.
+pub data Coverage { id: Id, answers: List<Answer> }
+
+pub fn of(app: Application, lineage: Lineage) -> Coverage {
+  var requests = app.requests.sorted_by(request => (request.name[..], request.form.sort_key()))
+  requests.dedup()
+  answers = requests.map(request => Answer { request, outcome: resolve.resolve(lineage, request) })
+  Coverage { id: app.id, answers }
+}
+
+pub fn Answer.status(self) -> Status { @outcome.status(@request.form) }
+
+pub fn Coverage.count(self, status: Status) -> Int {
+  @answers.count(answer => answer.status() == status)
+}
+
+pub fn Coverage.is_complete(self) -> Bool { @count(:own) == @answers.size }
