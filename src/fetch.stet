@@ -1,0 +1,77 @@
+// Gets files from a server, and keeps "it isn't there" apart from "we couldn't find out".
+import json { Json }
+import tasks
+import web
+
+const max_attempts = 3
+const max_redirects = 5
+const max_calls_at_once = 8
+const batch_size = 32
+
+// Only `absent` says that the file doesn't exist. The two that follow it hold their cause.
+pub type Fetched<T> = got(T) | absent | unusable(Text) | unanswered(Text)
+
+pub type Server { api: web.Client }
+
+// The timeout is for each attempt.
+pub fn Server.new(url: Url, timeout: Duration) -> Server {
+  Server { api: web.Client { site: web.site(url), timeout, retry: web.Retry { max_attempts } } }
+}
+
+pub fn Server.bytes(self, path: Url) -> Fetched<List<u8>> {
+  claim if result is :absent { last web.Client.send returned sent and says_absent(sent) }
+
+  match take @api.send(path, web.Request { max_redirects, decompress: true }) {
+    :response(response) => match response.status {
+      200 => :got(take response.body)
+      404 | 410 => :absent
+      else => :unusable("the server responded with status {response.status}")
+    }
+    :too_large(_, _) => :unusable("it's too large")
+    other => :unanswered(other.describe())
+  }
+}
+
+pub spec fn says_absent(sent: web.SendResult) -> Bool {
+  sent is :response(response) and response.status is 404 | 410
+}
+
+pub fn Server.json<T: Json + Owned>(self, path: Url) -> Fetched<T> {
+  claim if result is :absent { last web.Client.send returned sent and says_absent(sent) }
+
+  match take @bytes(path) {
+    :got(body) => :got(json.decode<T>(body) catch e { return :unusable("it's malformed: {e}") })
+    :absent => :absent
+    :unusable(cause) => :unusable(cause)
+    :unanswered(cause) => :unanswered(cause)
+  }
+}
+
+// Returns what was fetched, or fails with the reason that it wasn't.
+pub fn Fetched.value(take self) -> T {
+  match take self {
+    :got(value) => value
+    :absent => fail Unavailable { cause: "the server doesn't have it" }
+    :unusable(cause) | :unanswered(cause) => fail Unavailable { cause }
+  }
+}
+
+pub data Unavailable { cause: Text }
+
+// Fetches a few items at a time, and returns the results in the items' order. Once a whole batch
+// goes unanswered it asks for no more, since thousands of timeouts in a row would take hours.
+pub fn each_of<X, T>(items: [X], get: concurrent fn(X) -> Fetched<T>) -> List<Fetched<T>> {
+  var results = List<Fetched<T>>()
+  for batch in items.chunks(batch_size) {
+    fetched = tasks.map(batch, max_tasks: max_calls_at_once, get)
+    is_silent = fetched.all(one => one is :unanswered(_))
+    results.append(fetched)
+    if is_silent { break }
+  }
+
+  while results.size < items.size {
+    results.push(:unanswered("the server had stopped answering"))
+  }
+
+  results
+}

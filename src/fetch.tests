@@ -1,0 +1,37 @@
+fn fetch_numbers(reply: web.SendResult) -> Fetched<List<Int>> {
+  var http = web.FakeHttp { replies: List.filled(max_attempts, reply) }
+  with Http = edit http { Server("https://themes.example", 1s).json<List<Int>>("/a") }
+}
+
+test "a whole file is read" { expect fetch_numbers(web.reply(200, "[1]")) == :got([1]) }
+
+test "only a 404 or a 410 shows that a file doesn't exist" {
+  expect fetch_numbers(web.reply(each(404, 410))) == :absent
+  expect fetch_numbers(web.reply(each(204, 206, 403, 408, 429, 500, 504), "[]")) is :unusable(_)
+  expect fetch_numbers(web.reply(200, each("", "[1", "<html>"))) is :unusable(_)
+  expect fetch_numbers(:timed_out) is :unanswered(_)
+}
+
+test "a call that times out is tried again" {
+  var http = web.FakeHttp { replies: [:timed_out, web.reply(503), web.reply(200, "ok")] }
+  with Http = edit http {
+    expect Server("https://themes.example", 1s).bytes("/a") == :got(copy "ok".bytes)
+  }
+}
+
+// Fetches the numbers below 100, of which only those in `answered` get an answer.
+fn fetch_hundred(answered: [Int]) -> List<Fetched<Int>> {
+  each_of(List.filled_by(100, n => Int(n)), n => {
+    _ = tasks.sleep(1ms * (100 - n))
+    if answered.has(n) { Fetched<Int>.got(n) } else { :unanswered("timed out") }
+  })
+}
+
+test "results keep their order, and it gives up only after a silent batch" {
+  results = fetch_hundred([31, 32, 95, 99])
+  expect results[31] == :got(31) and results[99] == :got(99)
+
+  cut_short = fetch_hundred([31, 99])
+  expect cut_short.size == 100 and cut_short[63] == :unanswered("timed out")
+  expect cut_short[99] == :unanswered("the server had stopped answering")
+}
