@@ -1,0 +1,100 @@
+// Asks the two servers for what's needed, and works out a theme's coverage.
+import json { Json }
+import web
+import ./coverage { Application, Coverage }
+import ./drawings { Form, IconSize, Scale, Variant }
+import ./fetch { Server, Unavailable }
+import ./loops { Loop }
+import ./names { Id, Name }
+import ./ranking { Suggestion }
+import ./resolve { Request }
+import ./themes { Index, Lineage }
+
+// `problems` says what couldn't be fetched, so the survey is whole only if it's empty.
+pub data Survey {
+  theme: Id,
+  lineage: Lineage,
+  apps: List<Coverage>,
+  suggestions: List<Suggestion>,
+  loops: List<Loop>,
+  problems: List<Text>,
+}
+
+// Without the list of applications or the artist's own theme, there's nothing to report.
+pub data CannotStart { message: Text }
+
+pub fn run(app_server: Server, theme_server: Server, theme: Id) -> Survey {
+  var problems = List<Text>()
+  requested = read_applications(app_server, edit problems)
+  requests = Set.of(requested.flat_map(app => app.requests)).keys()
+
+  var lineage = Lineage(theme)
+  own_index = read_index(theme_server, theme).value() catch Unavailable { cause } {
+    fail CannotStart { message: "can't read the theme {theme}: {cause}" }
+  }
+
+  lineage.add(own_index)
+  read_parents(theme_server, edit lineage, requests) catch Unavailable { cause } {
+    problems.push("can't read the theme {lineage.next() else panic("it's still unread")}: {cause}")
+  }
+
+  apps = requested.map(app => coverage.of(app, lineage))
+  suggestions = ranking.rank(apps, lineage)
+  Survey { theme, loops: loops.find(lineage.themes), lineage, apps, suggestions, problems }
+}
+
+// ## Applications
+
+data Directory is Json { applications: List<Id> }
+data IconList is Json { icons: List<ListedIcon> }
+data ListedIcon is Json { name: Name, size: IconSize, scale: Scale = 1, variant: Variant = :light }
+
+fn ListedIcon.request(self) -> Request {
+  Request { name: @name, form: Form { size: @size, scale: @scale, variant: @variant } }
+}
+
+// Returns the applications whose lists could be read, sorted by id.
+fn read_applications(server: Server, edit problems: List<Text>) -> List<Application> {
+  directory = server.json<Directory>("/index.json").value() catch Unavailable { cause } {
+    fail CannotStart { message: "can't read the list of applications: {cause}" }
+  }
+
+  ids = Set.of(directory.applications).keys().sorted()
+  lists = fetch.each_of(ids, id => server.json<IconList>("/{id}/icons.json"))
+
+  var apps = List<Application>()
+  for at, fetched in take lists {
+    list = fetched.value() catch Unavailable { cause } {
+      problems.push("can't read the icons of the application {ids[at]}: {cause}")
+      continue
+    }
+
+    apps.push(Application { id: ids[at], requests: list.icons.map(icon => icon.request()) })
+  }
+
+  apps
+}
+
+// ## Themes
+
+fn read_index(server: Server, theme: Id) -> fetch.Fetched<Index> {
+  server.json<Index>("/{theme}/index.json")
+}
+
+// Reads one parent at a time, until every request has its answer. It fails at a parent that can't
+// be read, since no later one could settle what that one leaves open.
+fn read_parents(server: Server, edit lineage: Lineage, take requests: List<Request>) {
+  // A parent is passed over only when the server has just said that it doesn't exist.
+  claim before Lineage.skip_absent(_) {
+    last web.Client.send returned sent and fetch.says_absent(sent)
+  }
+
+  var open = take requests
+  while lineage.next() is some(parent) {
+    open.retain(request => resolve.resolve(lineage, request) is :unknown)
+    if open.is_empty() { return }
+
+    fetched = read_index(server, parent)
+    if fetched is :absent { lineage.skip_absent() } else { lineage.add(fetched.value()) }
+  }
+}
