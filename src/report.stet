@@ -1,0 +1,81 @@
+// The survey in words, and as a plain text report.
+import unicode
+import ./drawings { Form }
+import ./loops { Loop }
+import ./names { Id }
+import ./ranking { Suggestion }
+import ./resolve { Status }
+import ./survey { Survey }
+
+pub fn text(found: Survey) -> Text {
+  var out = "{summary(found).join("\n")}\n"
+  add_section(edit out, "Incomplete, so run this again", found.problems)
+  add_section(edit out, "Applications", application_table(found).lines().map(line => Text(line)))
+  add_section(edit out, "Alias loops", found.loops.map(chain => describe_loop(chain)))
+  add_section(edit out, "Drawing list", drawing_list(found.suggestions))
+  out
+}
+
+fn add_section(edit out: Text, title: Str, lines: [Text]) {
+  if lines.is_empty() { return }
+  out.add("\n{title}:\n")
+  for line in lines { out.add("  {line}\n") }
+}
+
+// Returns the lines that head a report.
+pub fn summary(found: Survey) -> List<Text> {
+  complete = found.apps.count(app => app.is_complete())
+  total = found.apps.size.with_noun("application", "applications")
+  var lines: List<Text> = [
+    "{found.theme} completes {complete} of {total}.",
+    "Themes searched: {list_ids(found.lineage.themes.map(theme => theme.id))}",
+  ]
+  if not found.lineage.absent.is_empty() {
+    lines.push("Parents that don't exist: {list_ids(found.lineage.absent)}")
+  }
+
+  lines
+}
+
+fn application_table(found: Survey) -> Text {
+  if found.apps.is_empty() { return "" }
+  var rows: List<List<Text>> = [[""] + Status.all.map(status => Text(status.label))]
+  for app in found.apps {
+    rows.push(["{app.id}"] + Status.all.map(status => "{app.count(status)}"))
+  }
+
+  unicode.format_table(rows, [unicode.Align.left] + Status.all.map(_ => unicode.Align.right))
+}
+
+fn drawing_list(suggestions: [Suggestion]) -> List<Text> {
+  var lines = List<Text>()
+  for at, suggestion in suggestions {
+    lines.push("{at + 1}. {suggestion.name}: {describe_benefit(suggestion)}")
+    lines.push("     draw at {describe_forms(suggestion.forms)}")
+  }
+
+  lines
+}
+
+// The first name is repeated at the end, as in "a -> b -> a".
+pub fn describe_loop(chain: Loop) -> Text {
+  (chain + chain[..1]).map(name => "{name}").join(" -> ")
+}
+
+pub fn describe_benefit(suggestion: Suggestion) -> Text {
+  completed = Set.of(suggestion.completes)
+  others = suggestion.helps.filter(id => not completed.has(id))
+  var parts = List<Text>()
+  if not completed.is_empty() { parts.push("completes {list_ids(suggestion.completes)}") }
+  if not others.is_empty() { parts.push("helps {list_ids(others)}") }
+  parts.join("; ")
+}
+
+pub fn describe_forms(forms: [Form]) -> Text { forms.map(form => describe_form(form)).join(", ") }
+
+pub fn describe_form(form: Form) -> Text {
+  scale = if form.scale == 1 { "" } else { "@{form.scale}x" }
+  "{form.size}{scale} {form.variant.name}"
+}
+
+fn list_ids(ids: [Id]) -> Text { ids.map(id => "{id}").join(", ") }
