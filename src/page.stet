@@ -1,0 +1,79 @@
+// The preview's web page, which shows each application with the icons that it would get.
+import markup
+import ./coverage { Answer, Coverage }
+import ./pictures { Pictures }
+import ./ranking { Suggestion }
+import ./report
+import ./resolve { Pick, Status }
+import ./survey { Survey }
+import ./themes { Lineage }
+
+const style: Html = embed "style.html"
+
+pub fn render(found: Survey, shown: Pictures) -> Html {
+  summary = report.summary(found).map(line => paragraph(line))
+  problems = found.problems.map(problem => list_item(problem))
+  loops = found.loops.map(chain => list_item(report.describe_loop(chain)))
+  suggestions = found.suggestions.map(suggestion => suggestion_item(suggestion))
+  apps = found.apps.map(app => app_section(app, found.lineage, shown))
+  """
+    <!doctype html>
+    <html lang="en">
+    <meta charset="utf-8">
+    <meta name="viewport" content="width=device-width, initial-scale=1">
+    <title>Icon coverage of {found.theme}</title>
+    {style}
+    <h1>Icon coverage of {found.theme}</h1>
+    {summary}
+    {list_section("Incomplete", problems)}
+    {list_section("Alias loops", loops)}
+    {list_section("Drawing list", suggestions)}
+    {apps}
+    </html>
+
+    """
+}
+
+fn paragraph(text: Str) -> Html { "<p>{text}</p>" }
+fn list_item(text: Str) -> Html { "<li>{text}</li>\n" }
+
+fn list_section(title: Str, items: [Html]) -> Html {
+  if items.is_empty() { "" } else { "<h2>{title}</h2><ol>\n{items}</ol>" }
+}
+
+fn suggestion_item(suggestion: Suggestion) -> Html {
+  benefit = report.describe_benefit(suggestion)
+  forms = report.describe_forms(suggestion.forms)
+  "<li><b>{suggestion.name}</b> {benefit} <small>Draw at {forms}</small></li>\n"
+}
+
+fn app_section(app: Coverage, lineage: Lineage, shown: Pictures) -> Html {
+  counts = Status.all
+    .filter(status => app.count(status) > 0)
+    .map(status => "{app.count(status)} {status.label}")
+  tally: Text = if app.is_complete() { "complete" } else { counts.join(", ") }
+  tiles = app.answers.map(answer => tile(answer, lineage, shown))
+  "<h2>{app.id} <small>{tally}</small></h2><div class='tiles'>\n{tiles}</div>\n"
+}
+
+// The icon is shown at the size that was asked for, on its variant's background.
+fn tile(answer: Answer, lineage: Lineage, shown: Pictures) -> Html {
+  (request, status) = (answer.request, answer.status())
+  var picture: Html = "", origin: Html = ""
+  if answer.outcome is :found(pick) {
+    picture = image(pick, request.form.size, lineage, shown)
+    origin = "<small>{pick.name} in {lineage.themes[pick.theme].id}</small>"
+  }
+
+  """
+    <figure class="{status.name}"><div class="{request.form.variant.name}">{picture}</div>
+    <figcaption><b>{request.name}</b> <small>{report.describe_form(request.form)}</small>
+    <em>{status.label}</em> {origin}</figcaption></figure>
+
+    """
+}
+
+fn image(pick: Pick, size: Int, lineage: Lineage, shown: Pictures) -> Html {
+  file = shown.file_names.get(pictures.source_of(pick, lineage)) else return "not downloaded"
+  "<img src='pictures/{file}' width='{size}' height='{size}' alt='' loading='lazy'>"
+}

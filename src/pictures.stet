@@ -1,0 +1,77 @@
+// Downloads the drawings that were selected, for the preview.
+import codec
+import sha256
+import web
+import ./fetch { Server, Unavailable }
+import ./names { FilePath, Id }
+import ./resolve { Pick }
+import ./survey { Survey }
+import ./themes { Lineage }
+
+const hash_digits = 32
+
+// A browser goes by the extension of a local file. One that isn't listed is saved as "image".
+const extensions: List<Text> = ["svg", "png", "webp", "gif", "jpg", "jpeg", "image"]
+
+// Where a picture is on the theme server.
+pub data Source { theme: Id, file: FilePath }
+
+pub fn source_of(pick: Pick, lineage: Lineage) -> Source {
+  Source { theme: lineage.themes[pick.theme].id, file: pick.drawing.file }
+}
+
+// A picture is named by a hash of its contents. So a server has no say in where it's saved, and
+// saving a new one can't spoil the page that's there.
+pub data Pictures {
+  file_names: Map<Source, Text> = Map(),
+  contents: Map<Text, List<u8>> = Map(),  // by file name
+  problems: List<Text> = [],
+}
+
+pub fn download(server: Server, found: Survey) -> Pictures {
+  sources = selected(found)
+  fetched = fetch.each_of(sources, source => {
+    path = web.object_path("/{source.theme}/", source.file) else panic("a FilePath is a valid key")
+    server.bytes(path)
+  })
+
+  var pictures = Pictures {}
+  for at, one in take fetched {
+    source = sources[at]
+    bytes = one.value() catch Unavailable { cause } {
+      pictures.problems.push("can't read the picture {source.theme}/{source.file}: {cause}")
+      continue
+    }
+
+    name = file_name(source.file, bytes)
+    pictures.file_names[source] = name
+    pictures.contents[name] = bytes
+  }
+
+  pictures
+}
+
+fn selected(found: Survey) -> List<Source> {
+  var sources = Set<Source>()
+  for app in found.apps {
+    for answer in app.answers {
+      if answer.outcome is :found(pick) { sources.add(source_of(pick, found.lineage)) }
+    }
+  }
+
+  sources.keys()
+}
+
+fn file_name(file: FilePath, bytes: [u8]) -> Text {
+  given = (file.cut_last('.').1 else "").lower_ascii()
+  extension = if extensions.has(given) { given } else { "image" }
+  "{codec.hex(sha256.sha256(bytes)).first_bytes(hash_digits)}.{extension}"
+}
+
+// Whether `download` could have given a picture this name.
+pub fn is_file_name(name: Str) -> Bool {
+  (hash, some(extension)) = name.cut('.') else return false
+  hash.size == hash_digits
+    and hash.bytes.all(digit => digit is '0'..='9' | 'a'..='f')
+    and extensions.any(known => known == extension)
+}
