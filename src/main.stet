@@ -1,4 +1,4 @@
-// icon-coverage THEME --apps URL --themes URL
+// icon-coverage THEME --apps URL --themes URL --out FOLDER
 //
 // Resolves the icons that applications request through a theme, and says which drawings would help
 // most.
@@ -9,6 +9,9 @@ import settings
 import system
 import ./fetch { Server }
 import ./names
+import ./page
+import ./pictures
+import ./preview { NotAPreview }
 import ./report
 import ./survey { CannotStart }
 
@@ -16,9 +19,10 @@ const program = "icon-coverage"
 
 // Shows where an icon theme borrows icons, and which drawings would help most.
 data Options {
-  theme: names.Id,          // the theme's name on the theme server
-  apps: cli.Setting,        // the server that lists the applications' icons
-  themes: cli.Setting,      // the server that has the themes
+  theme: names.Id,  // the theme's name on the theme server
+  apps: cli.Setting,  // the server that lists the applications' icons
+  themes: cli.Setting,  // the server that has the themes
+  out: cli.File,  // where to save the preview: a new or empty folder, or an earlier preview
   timeout: Duration = 10s,  // how long to wait for each try at a file
 } where timeout > 0s, "--timeout has to be above zero"
 
@@ -34,13 +38,22 @@ fn connect(url: Url?, timeout: Duration) -> Server? {
 }
 
 fn run(options: Options, app_server: Server, theme_server: Server) -> u8 {
-  found = survey.run(app_server, theme_server, options.theme) catch CannotStart { message } {
+  var found = survey.run(app_server, theme_server, options.theme) catch CannotStart { message } {
     return complain(exit_failed, message)
   }
 
-  io.write_stdout(report.text(found)) catch e {
-    return complain(exit_failed, "can't print the report: {e}")
+  shown = pictures.download(theme_server, found)
+  found.problems.extend(shown.problems)
+
+  text = report.text(found)
+  preview.save(options.out.path(), shown.contents, page.render(found, shown).text(), text) catch e {
+    return complain(exit_failed, match e {
+      NotAPreview(_) => "{options.out} has files in it, and isn't an earlier preview"
+      io.Error(cause) => "can't save the preview: {cause}"
+    })
   }
+
+  io.write_stdout(text) catch e { return complain(exit_failed, "can't print the report: {e}") }
 
   if found.problems.is_empty() { return 0 }
   complain(exit_incomplete, "the report is incomplete, since some files couldn't be read")

@@ -1,7 +1,7 @@
 // These tests run the real main against two fake servers, on a simulated machine.
 import server/scenarios {
   Behavior, CommandResult, FakeResponse, PeerRequest, Peers, checkpoint, peer_address, run_command,
-  set_peer, set_peer_behavior,
+  set_peer, set_peer_behavior, check_concurrent, read_file, write_file,
 }
 
 with scenarios
@@ -75,7 +75,7 @@ const whole_report = """
 
 // The scene is given the command line.
 fn with_servers(scene: fn(Str)) {
-  command = "art --apps {peer_address("apps")} --themes {peer_address("themes")}"
+  command = "art --out out --apps {peer_address("apps")} --themes {peer_address("themes")}"
   scenarios.run(main, autostart: false, () => scene(command))
 }
 
@@ -138,5 +138,99 @@ test "a bad command line is refused" {
     expect run_command("{command} --timeout 0s").exit_code == 2
     expect run_command(command.replace("art ", ".. ")).exit_code == 2
     expect run_command(command.replace("http:", "ftp:")).exit_code == 2
+  })
+}
+
+// ## The preview folder
+
+// Returns the files that the saved page shows, each once.
+fn shown_files() -> List<Text> {
+  html = read_file("out/index.html") else return []
+  Set.of(html.split_text("src='").list()[1..].map(rest => "out/{rest.cut('\'').0}")).keys()
+}
+
+// A picture's contents are its path on the server.
+fn shown_pictures() -> List<Text> { shown_files().map(file => read_file(file) else "lost") }
+
+const first_pictures: List<Text> = ["themes/art/16/save.svg", "themes/base/as.svg"]
+const redrawn_pictures: List<Text> = ["themes/art/16/save.svg", "themes/art/new.svg"]
+
+fn draw_save_as() {
+  new_icon = `"icons": {"save-as": [{"file": "new.svg", "size": 16}], `
+  Peers.files["themes/art/index.json"] = art_index.replace(`"icons": {`, new_icon)
+}
+
+test "the folder has the page, its pictures and the drawing list" {
+  with_servers(command => {
+    since = checkpoint()
+    expect run_command(command).exit_code == 0
+    expect read_file("out/drawing-list.txt") == whole_report
+    expect shown_pictures() == first_pictures
+    expect since.outgoing_calls("GET /base/as.svg").size == 1
+  })
+}
+
+test "a second run removes the pictures that are no longer used, and nothing else" {
+  with_servers(command => {
+    expect run_command(command).exit_code == 0
+    borrowed = shown_files()[1]
+    write_file("out/pictures/sketch.svg", "mine")
+
+    draw_save_as()
+    expect run_command(command).exit_code == 0
+    expect shown_pictures() == redrawn_pictures
+    expect read_file(borrowed) is none and read_file("out/pictures/sketch.svg") == "mine"
+  })
+}
+
+test "a folder that has other files is refused" {
+  with_servers(command => {
+    write_file("out/index.html", "my portfolio")
+    expect run_command(command) == CommandResult {
+      exit_code: 1,
+      stderr: "icon-coverage: out has files in it, and isn't an earlier preview\n",
+    }
+
+    expect read_file("out/index.html") == "my portfolio"
+  })
+}
+
+test "a picture that doesn't come is reported, and doesn't change what's selected" {
+  with_servers(command => {
+    set_peer_behavior("themes", Behavior { path: "/base/as.svg", response: :stall })
+    run = run_command(command)
+    expect run.exit_code == 3 and run.stdout.contains("can't read the picture base/as.svg: ")
+    expect run.stdout.cut_text("Applications:").1 == whole_report.cut_text("Applications:").1
+    expect shown_pictures() == first_pictures[..1]
+  })
+}
+
+test "two runs into one folder act as if one came after the other" {
+  with_servers(command => check_concurrent(command, command.replace("art ", "spare ")))
+}
+
+test "whatever fails, a page has its pictures, and the next run finishes the work" {
+  with_servers(command => {
+    if each(false, true) { expect run_command(command).exit_code == 0 }
+    draw_save_as()
+
+    run = simulate(() => run_command(command))
+    expect not shown_pictures().has("lost")
+    expect shown_pictures().all(shown => first_pictures.has(shown) or redrawn_pictures.has(shown))
+    if run.exit_code == 0 { expect shown_pictures() == redrawn_pictures }
+
+    expect run_command(command).exit_code == 0 and shown_pictures() == redrawn_pictures
+  })
+}
+
+test "whatever fails, no icon is called missing or generic that isn't" {
+  with_servers(command => {
+    set_peer("themes", :flaky(40))
+    run = simulate(() => run_command(command))
+    if run.exit_code == 0 { expect run.stdout == whole_report }
+
+    html = read_file("out/index.html") else ""
+    expect not html.contains("<em>missing") and not html.contains("<em>generic")
+    expect not html.contains("in spare")
   })
 }

@@ -6,6 +6,6 @@ set -eu
 
 # Nothing is listening at this address.
 code=0
-"$PROGRAM" art --apps "$URL" --themes "$URL" 2> err || code=$?
+"$PROGRAM" art --out preview --apps "$URL" --themes "$URL" 2> err || code=$?
 test "$code" = 1
 grep -q "can't read the list of applications" err
