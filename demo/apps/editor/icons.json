@@ -1,0 +1,4 @@
+{"icons": [
+  {"name": "document-open", "size": 32},
+  {"name": "document-save", "size": 32}
+]}

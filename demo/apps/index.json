@@ -1,0 +1,1 @@
+{"applications": ["editor", "files", "mail", "viewer"]}

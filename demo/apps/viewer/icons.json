@@ -1,0 +1,3 @@
+{"icons": [
+  {"name": "document-save", "size": 24, "scale": 2, "variant": "dark"}
+]}

@@ -1,0 +1,85 @@
+#!/usr/bin/env python3
+"""Runs the built program on a whole desktop's worth of icons, and against a server that hangs."""
+import json
+import os
+import subprocess
+import threading
+import time
+from http.server import BaseHTTPRequestHandler, ThreadingHTTPServer
+
+APPS, REQUESTS_PER_APP, ICONS, LOOP_SIZE, ANCESTORS = 500, 200, 10_000, 100_000, 20
+
+
+def drawn(numbers):
+    sizes = (16, 24, 32, 48)
+    return {f"icon-{n}": [{"file": f"{s}/{n}.svg", "size": s} for s in sizes] for n in numbers}
+
+
+# The artist has drawn the even icons, and only the last ancestor has the odd ones.
+chain = [f"alias{n:06}" for n in range(LOOP_SIZE)]
+files = {
+    "/apps/index.json": {"applications": [f"app{n}" for n in range(APPS)]},
+    "/themes/art/index.json": {
+        "parents": ["parent1"],
+        "icons": drawn(range(0, ICONS, 2)),
+        "aliases": dict(reversed(list(zip(chain, chain[1:] + chain[:1])))),
+    },
+    f"/themes/parent{ANCESTORS}/index.json": {"icons": drawn(range(ICONS))},
+}
+for n in range(1, ANCESTORS):
+    files[f"/themes/parent{n}/index.json"] = {"parents": [f"parent{n + 1}"], "icons": {}}
+
+# Each application has one borrowed icon, and half of them have the same one.
+for n in range(APPS):
+    numbers = [2 * (n * REQUESTS_PER_APP + i) % ICONS for i in range(REQUESTS_PER_APP - 1)]
+    numbers.append(2 * n + 1 if n % 2 else ICONS - 1)
+    files[f"/apps/app{n}/icons.json"] = {"icons": [{"name": f"icon-{i}", "size": 16} for i in numbers]}
+
+hanging = set()
+
+
+class Handler(BaseHTTPRequestHandler):
+    protocol_version = "HTTP/1.1"
+    disable_nagle_algorithm = True
+
+    def do_GET(self):
+        if self.path in hanging:
+            time.sleep(30)
+            return
+        body = json.dumps(files.get(self.path, self.path)).encode()
+        self.send_response(200)
+        self.send_header("Content-Length", str(len(body)))
+        self.end_headers()
+        self.wfile.write(body)
+
+    def log_message(self, *_):
+        pass
+
+
+class Server(ThreadingHTTPServer):
+    request_queue_size = 64
+
+
+def run(*options):
+    url = os.environ["URL"]
+    command = [os.environ["PROGRAM"], "art", "--apps", f"{url}/apps", "--themes", f"{url}/themes"]
+    return subprocess.run([*command, "--out", "out", *options], capture_output=True, text=True)
+
+
+server = Server(("127.0.0.1", int(os.environ["PORT"])), Handler)
+threading.Thread(target=server.serve_forever, daemon=True).start()
+
+whole = run()
+assert whole.returncode == 0, whole.stderr
+assert "  " + " -> ".join(chain + chain[:1]) + "\n" in whole.stdout
+first = whole.stdout.split("Drawing list:\n")[1].splitlines()[0]
+assert first == f"  1. icon-{ICONS - 1}: completes " + ", ".join(
+    sorted(f"app{n}" for n in range(0, APPS, 2))
+), first
+assert open("out/index.html").read().count("<img ") == APPS * REQUESTS_PER_APP
+
+hanging.add("/themes/parent2/index.json")
+partial = run("--timeout", "2s")
+assert partial.returncode == 3, partial.stderr
+assert "can't read the theme parent2" in partial.stdout and "Drawing list" not in partial.stdout
+assert open("out/index.html").read().count("<em>unknown") == APPS
