@@ -20,6 +20,7 @@ pub fn Server.new(url: Url, timeout: Duration) -> Server {
 
 pub fn Server.bytes(self, path: Url) -> Fetched<List<u8>> {
   claim if result is :absent { last web.Client.send returned sent and says_absent(sent) }
+  claim if result is :got(_) { last web.Client.send returned sent and has_file(sent) }
 
   match take @api.send(path, web.Request { max_redirects, decompress: true }) {
     :response(response) => match response.status {
@@ -36,8 +37,13 @@ pub spec fn says_absent(sent: web.SendResult) -> Bool {
   sent is :response(response) and response.status is 404 | 410
 }
 
+pub spec fn has_file(sent: web.SendResult) -> Bool {
+  sent is :response(response) and response.status == 200
+}
+
 pub fn Server.json<T: Json + Owned>(self, path: Url) -> Fetched<T> {
   claim if result is :absent { last web.Client.send returned sent and says_absent(sent) }
+  claim if result is :got(_) { last web.Client.send returned sent and has_file(sent) }
 
   match take @bytes(path) {
     :got(body) => :got(json.decode<T>(body) catch e { return :unusable("it's malformed: {e}") })

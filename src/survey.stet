@@ -89,6 +89,9 @@ fn read_parents(server: Server, edit lineage: Lineage, take requests: List<Reque
     last web.Client.send returned sent and fetch.says_absent(sent)
   }
 
+  // Nor does a stand-in, such as an empty index, take the place of one that didn't come.
+  claim before Lineage.add(_, _) { last web.Client.send returned sent and fetch.has_file(sent) }
+
   var open = take requests
   while lineage.next() is some(parent) {
     open.retain(request => resolve.resolve(lineage, request) is :unknown)
