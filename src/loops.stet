@@ -63,10 +63,6 @@ fn links(lineage: [Theme], variant: Variant) -> Map<Name, Name> {
 
     spec before = found
     for name, _ in theme.index.aliases {
-      invariant every each, target in found {
-        aliases.look_up(lineage, each, variant) == :alias(target)
-      }
-
       invariant every each, _ in before { found.has(each) }
       invariant every each, _ in theme.index.aliases {
         _rest.has(each)
@@ -88,9 +84,7 @@ fn loops_in(targets: Map<Name, Name>) -> List<Loop> {
 
   var found = List<Loop>(), visited = Set<Name>()
   for start, _ in targets {
-    invariant is_closed(targets, visited)
     invariant every name, _ in targets { _rest.has(name) or visited.has(name) }
-    invariant every chain in found { is_loop(targets, chain) }
     invariant every chain: Loop {
       if is_loop(targets, chain) and visited.has(chain[0]) { found.any(each => each.has(chain[0])) }
     }

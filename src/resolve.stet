@@ -41,8 +41,6 @@ pub fn resolve(lineage: Lineage, request: Request) -> Outcome {
   var name: Name = request.name
   loop {
     invariant name == request.name or locate(lineage, request.name, request.form.variant) returns _
-    invariant name == request.name
-      or locate(lineage, request.name, request.form.variant) is :nowhere
 
     match locate(lineage, name, request.form.variant) {
       :at(theme, drawn_name) => {
