@@ -27,7 +27,7 @@ data Options {
 } where timeout > 0s, "--timeout has to be above zero"
 
 Options is cli.Cli {
-  theme as "THEME", apps as "--apps URL", themes as "--themes URL"
+  theme as "THEME", apps as "--apps URL", themes as "--themes URL", out as "--out FOLDER"
 }
 
 const exit_failed: u8 = 1

@@ -9,7 +9,7 @@ import ./survey { Survey }
 
 pub fn text(found: Survey) -> Text {
   var out = "{summary(found).join("\n")}\n"
-  add_section(edit out, "Incomplete, so run this again", found.problems)
+  add_section(edit out, "Incomplete", found.problems)
   add_section(edit out, "Applications", application_table(found).lines().map(line => Text(line)))
   add_section(edit out, "Alias loops", found.loops.map(chain => describe_loop(chain)))
   add_section(edit out, "Drawing list", drawing_list(found.suggestions))
