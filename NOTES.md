@@ -23,3 +23,28 @@ SPEC.md is a short brief, so these were decided here.
 4. If I draw an icon as the list describes it, the applications that it names become complete.
 5. A parent theme is fetched only when a request needs it.
 6. The preview never overwrites or removes my own files, whatever a server sends.
+
+## Other rules
+- Loops are reported for every theme that was fetched, even if no request runs into them. A parent
+  that wasn't needed isn't checked. Aliases that a nearer drawing or alias overrides for both
+  variants don't make a loop. A loop doesn't change the exit code.
+- A parent that the server says doesn't exist is named in the report, which still counts as whole.
+  No theme, such as hicolor, is a parent unless an index lists it.
+- The search stops at the first parent that can't be read. Unknown requests stay off the drawing
+  list, and no icon is said to complete an application that has one.
+- An application whose list can't be read is named, and is left out of the counts. One that requests
+  nothing is complete.
+- The drawing list gives the name that a request's aliases end at, or a loop's first name in
+  alphabetical order. It doesn't suggest adding aliases.
+- Between drawings that are equally near in size, the larger wins, then one made for the variant,
+  then a fixed one over a scalable one. Any tie that's left goes by the drawings' sizes, scales and
+  file names.
+- Shortening treats "-symbolic" like any other word. Names are case-sensitive.
+- A JSON file is unreadable as a whole if it repeats a key, has an empty name or a control character
+  in one, has a size or a scale outside 1 to 65,535, or names a path that leaves its folder. Unknown
+  fields are ignored. Any file over 16 MiB is unreadable, which is the HTTP client's limit.
+- A file is tried up to three times, and redirects are followed only below the server's URL. Icon
+  lists and pictures are asked for in batches of 32, and a batch with no answer at all ends that.
+- A picture that can't be read makes the report incomplete, but doesn't change what's selected.
+- A preview is marked by its .icon-coverage file. Each run, even an incomplete one, replaces its
+  index.html, its drawing-list.txt and the pictures that the program saved, and leaves other files.
