@@ -210,6 +210,7 @@ test "two runs into one folder act as if one came after the other" {
 }
 
 test "whatever fails, a page has its pictures, and the next run finishes the work" {
+  set_time_limit(120s)
   with_servers(command => {
     if each(false, true) { expect run_command(command).exit_code == 0 }
     draw_save_as()

@@ -1,4 +1,5 @@
 // Saves the preview folder.
+import file_changes
 import io
 import ./pictures
 
@@ -24,16 +25,20 @@ pub fn save(path: Path, contents: Map<Text, List<u8>>, page: Str, drawing_list: 
   remove_unused(picture_folder, contents)
 }
 
-// One sync for them all is much quicker than one for each. A picture that's already right is left
-// alone, since the old page may be using it.
+// A batch syncs each picture before giving it its name, so one that's already right can be trusted
+// and left alone. Syncing afterward wouldn't do: after a failed sync, a file can read correctly and
+// still not be on the disk.
 fn save_pictures(folder: io.Folder, contents: Map<Text, List<u8>>) {
-  for name, bytes in contents {
-    is_saved = folder.exists(name) and folder.read(name) == bytes
-    if not is_saved { folder.save(name, bytes, durable: false) }
-  }
+  file_changes.save_many(batch => {
+    for name, bytes in contents {
+      is_saved = folder.exists(name) and folder.read(name) == bytes
+      if not is_saved {
+        batch.stage(folder, name, file_changes.SaveOptions {}, add => add(bytes))
+      }
+    }
+  })
 
-  folder.sync_all(contents.keys())
-  folder.sync()
+  folder.sync()  // An earlier run may have stopped before it synced their names.
 }
 
 fn remove_unused(folder: io.Folder, contents: Map<Text, List<u8>>) {
