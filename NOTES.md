@@ -15,6 +15,9 @@ SPEC.md is a short brief, so these were decided here.
   the right size, scale and variant, with no shortening.
 - **Does the ranking suppose that the icons above have been drawn?** No. Each icon is credited with
   the applications that it would complete by itself.
+- **Is a picture that I edited inside a preview my own file?** Yes. It's never removed, and a run
+  that needs its name saves no page and asks me to move it. The page and drawing-list.txt are always
+  the program's, so edits to those are lost.
 
 ## Rules that must always hold
 1. The same indexes always select the same icon, whatever order they arrive in.
@@ -48,3 +51,5 @@ SPEC.md is a short brief, so these were decided here.
 - A picture that can't be read makes the report incomplete, but doesn't change what's selected.
 - A preview is marked by its .icon-coverage file. Each run, even an incomplete one, replaces its
   index.html, its drawing-list.txt and the pictures that the program saved, and leaves other files.
+  A file counts as such a picture only while its name is the hash of its contents. Links are never
+  followed, and a link or a folder where the preview needs a file stops the run with exit code 1.

@@ -11,7 +11,7 @@ import ./fetch { Server }
 import ./names
 import ./page
 import ./pictures
-import ./preview { NotAPreview }
+import ./preview { InTheWay, NotAPreview }
 import ./report
 import ./survey { CannotStart }
 
@@ -49,6 +49,7 @@ fn run(options: Options, app_server: Server, theme_server: Server) -> u8 {
   preview.save(options.out.path(), shown.contents, page.render(found, shown).text(), text) catch e {
     return complain(exit_failed, match e {
       NotAPreview(_) => "{options.out} has files in it, and isn't an earlier preview"
+      InTheWay(other) => "{other.path} isn't the picture that belongs there, so move or remove it"
       io.Error(cause) => "can't save the preview: {cause}"
     })
   }

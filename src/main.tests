@@ -183,6 +183,22 @@ test "a second run removes the pictures that are no longer used, and nothing els
   })
 }
 
+test "a picture that I edited is neither overwritten nor removed" {
+  with_servers(command => {
+    expect run_command(command).exit_code == 0
+    borrowed = shown_files()[1]
+    write_file(borrowed, "my version")
+    expect run_command(command) == CommandResult {
+      exit_code: 1,
+      stderr: "icon-coverage: {borrowed} isn't the picture that belongs there, so move or remove it\n",
+    }
+
+    draw_save_as()
+    expect run_command(command).exit_code == 0
+    expect shown_pictures() == redrawn_pictures and read_file(borrowed) == "my version"
+  })
+}
+
 test "a folder that has other files is refused" {
   with_servers(command => {
     write_file("out/index.html", "my portfolio")

@@ -62,11 +62,16 @@ fn selected(found: Survey) -> List<Source> {
   sources.keys()
 }
 
-fn file_name(file: FilePath, bytes: [u8]) -> Text {
+pub fn file_name(file: FilePath, bytes: [u8]) -> Text {
   given = (file.cut_last('.').1 else "").lower_ascii()
   extension = if extensions.has(given) { given } else { "image" }
-  "{codec.hex(sha256.sha256(bytes)).first_bytes(hash_digits)}.{extension}"
+  "{hash_of(bytes)}.{extension}"
 }
+
+fn hash_of(bytes: [u8]) -> Text { codec.hex(sha256.sha256(bytes)).first_bytes(hash_digits) }
+
+// Whether a picture's name has the hash of these contents.
+pub fn is_named_for(name: Str, bytes: [u8]) -> Bool { name.cut('.').0 == hash_of(bytes) }
 
 // Whether `download` could have given a picture this name.
 pub fn is_file_name(name: Str) -> Bool {

@@ -8,6 +8,9 @@ const marker = ".icon-coverage"
 
 pub data NotAPreview {}
 
+// Something other than a picture that's needed, such as an edited copy, has that picture's name.
+pub data InTheWay { path: Text }
+
 // Each file is replaced whole. The pictures are saved before the page, and the old ones are removed
 // after it, so a page never lacks its pictures, wherever this stops.
 pub fn save(path: Path, contents: Map<Text, List<u8>>, page: Str, drawing_list: Str) {
@@ -31,9 +34,11 @@ pub fn save(path: Path, contents: Map<Text, List<u8>>, page: Str, drawing_list: 
 fn save_pictures(folder: io.Folder, contents: Map<Text, List<u8>>) {
   file_changes.save_many(batch => {
     for name, bytes in contents {
-      is_saved = folder.exists(name) and folder.read(name) == bytes
-      if not is_saved {
-        batch.stage(folder, name, file_changes.SaveOptions {}, add => add(bytes))
+      if not folder.exists(name) {
+        options = file_changes.SaveOptions { overwrite: :nothing }
+        batch.stage(folder, name, options, add => add(bytes))
+      } else if not is_saved_picture(folder, name) {
+        fail InTheWay { path: folder.name_of(name) }
       }
     }
   })
@@ -43,10 +48,18 @@ fn save_pictures(folder: io.Folder, contents: Map<Text, List<u8>>) {
 
 fn remove_unused(folder: io.Folder, contents: Map<Text, List<u8>>) {
   for name in folder.list_names() {
-    if pictures.is_file_name(name) and not contents.has(name) {
+    if not contents.has(name) and is_saved_picture(folder, name) {
       folder.remove(name, durable: false)
     }
   }
 
   folder.sync()
+}
+
+// Whether this is a picture just as a run saved it. The name alone doesn't show that: the artist
+// may have edited the file, and other programs name files by a hash too.
+fn is_saved_picture(folder: io.Folder, name: Str) -> Bool {
+  pictures.is_file_name(name)
+    and folder.stat(name)?.kind == :file
+    and pictures.is_named_for(name, folder.read(name))
 }
