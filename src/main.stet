@@ -15,6 +15,9 @@ import ./preview { InTheWay, NotAPreview }
 import ./report
 import ./survey { CannotStart }
 
+// Every change to a file goes through `preview.save`, so its claims cover the whole program.
+claim never uses files except [preview.save]
+
 const program = "icon-coverage"
 
 // Shows where an icon theme borrows icons, and which drawings would help most.

@@ -14,6 +14,43 @@ pub data InTheWay { path: Text }
 // Each file is replaced whole. The pictures are saved before the page, and the old ones are removed
 // after it, so a page never lacks its pictures, wherever this stops.
 pub fn save(path: Path, contents: Map<Text, List<u8>>, page: Str, drawing_list: Str) {
+  // Nothing is written in a folder that has files in it and no marker.
+  claim before io.Folder.open_to_write(_, name, _, _, _) {
+    name == marker
+      and last io.Folder.list_names returned present
+      and (present.is_empty() or present.has(marker))
+  }
+
+  claim before io.Folder.make_folders(_, _, _, _) { io.Folder.open_to_write returned _ }
+
+  // Only these two files are ever overwritten.
+  claim before io.Folder.save(_, name, _, _, _) {
+    (name == "index.html" or name == "drawing-list.txt") and io.Folder.open_to_write returned _
+  }
+
+  claim before file_changes.SaveBatch.stage(_, _, _, options, _) {
+    options.overwrite is :nothing and io.Folder.open_to_write returned _
+  }
+
+  // Only a picture that's no longer shown is removed, and only after it's been recognized.
+  claim before io.Folder.remove(_, name, _) {
+    not contents.has(name) and last is_saved_picture(_, name) returned true
+  }
+
+  claim never uses files except [
+    files.read,
+    io.Folder.open_or_create,
+    io.Folder.open_to_write,
+    io.File.lock,
+    io.Folder.make_folders,
+    io.Folder.subfolder,
+    io.Folder.save,
+    file_changes.save_many,
+    file_changes.SaveBatch.stage,
+    io.Folder.remove,
+    io.Folder.sync,
+  ]
+
   folder = io.Folder.open_or_create(path)
   present = folder.list_names()
   if not present.is_empty() and not present.has(marker) { fail NotAPreview {} }
@@ -59,6 +96,10 @@ fn remove_unused(folder: io.Folder, contents: Map<Text, List<u8>>) {
 // Whether this is a picture just as a run saved it. The name alone doesn't show that: the artist
 // may have edited the file, and other programs name files by a hash too.
 fn is_saved_picture(folder: io.Folder, name: Str) -> Bool {
+  claim if succeeds and result {
+    last io.Folder.read(_, name, _) returned bytes and pictures.is_named_for(name, bytes)
+  }
+
   pictures.is_file_name(name)
     and folder.stat(name)?.kind == :file
     and pictures.is_named_for(name, folder.read(name))
