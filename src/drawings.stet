@@ -31,6 +31,8 @@ pub fn Drawing.suits(self, variant: Variant) -> Bool { @variant is none or @vari
 
 // Whether this was drawn for the form's size and scale.
 pub fn Drawing.fits(self, form: Form) -> Bool {
+  claim result == is_made_for(self, form)
+
   if @max_size is some(max_size) {
     @size <= form.size <= max_size
   } else {
@@ -86,7 +88,43 @@ pub fn choose(drawings: [Drawing], form: Form) -> Drawing? {
     every other in drawings { not (other.suits(form.variant) and other.fits(form)) }
   }
 
+  // The nearest in pixels wins, and a tie goes as NOTES.md says.
+  claim if result is some(best) {
+    every other in drawings {
+      if other.suits(form.variant) { not is_better(other, best, form) }
+    }
+  }
+
   drawings.filter(drawing => drawing.suits(form.variant)).min_by(drawing => drawing.rank(form))
+}
+
+// The order of preference as the artist is told it. It checks `rank`, so it uses none of that code.
+spec fn is_better(a: Drawing, b: Drawing, form: Form) -> Bool {
+  if is_made_for(a, form) != is_made_for(b, form) { return is_made_for(a, form) }
+
+  (a_pixels, b_pixels) = (shown_pixels(a, form), shown_pixels(b, form))
+  wanted = form.size * form.scale
+  (a_gap, b_gap) =
+    (max(a_pixels - wanted, wanted - a_pixels), max(b_pixels - wanted, wanted - b_pixels))
+  if a_gap != b_gap { return a_gap < b_gap }
+  if a_pixels != b_pixels { return a_pixels > b_pixels }
+  if a.variant != b.variant { return a.variant == form.variant }
+  a.max_size is none and b.max_size is not none
+}
+
+pub spec fn is_made_for(drawing: Drawing, form: Form) -> Bool {
+  drawing.size <= form.size <= (drawing.max_size else drawing.size)
+    and (drawing.max_size is not none or drawing.scale == form.scale)
+}
+
+// A scalable drawing is shown at the form's scale, and as near to its size as its range allows.
+spec fn shown_pixels(drawing: Drawing, form: Form) -> Int {
+  match drawing.max_size {
+    none => drawing.size * drawing.scale
+    some(_) if form.size < drawing.size => drawing.size * form.scale
+    some(max_size) if form.size > max_size => max_size * form.scale
+    some(_) => form.size * form.scale
+  }
 }
 
 // The order of an icon's drawings doesn't affect which is chosen.

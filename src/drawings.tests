@@ -1,3 +1,5 @@
+import ./model
+
 fn chosen_file(
   drawings: [Drawing],
   size: IconSize,
@@ -45,6 +47,32 @@ test "a tie goes to the first file by name, in either order" {
   (a, b) = (Drawing { file: "a", size: 16 }, Drawing { file: "b", size: 16 })
   expect chosen_file([a, b], 16) == "a"
   expect chosen_file([b, a], 16) == "a"
+}
+
+// These are few and close together, so that they tie in every way.
+fn small_drawings() -> List<Drawing> {
+  var all = List<Drawing>()
+  for size in 1..=4 {
+    for scale in 1..=2 {
+      for max_size in [none, IconSize.of(size), IconSize.of(5)] {
+        for variant in [none, some(Variant.light), some(Variant.dark)] {
+          for file in ["a", "b"] {
+            all.push(Drawing { file: FilePath(file), size, scale, max_size, variant })
+          }
+        }
+      }
+    }
+  }
+
+  all
+}
+
+test "of any two small drawings, it chooses as a plain model does" {
+  form = Form { size: each(1, 2, 3, 6), scale: each(1, 2), variant: each(Variant.all) }
+  all = small_drawings()
+  for a in all {
+    for b in all { expect choose([a, b], form) == model.choose([a, b], form) }
+  }
 }
 
 test "a drawing that makes no sense is refused as it's read" {
