@@ -1,6 +1,10 @@
 // A slow, plain version of the rules in README.md and NOTES.md, for tests to compare with. It
 // shares the program's types, and has to share none of its logic.
 import ./drawings { Drawing, Form, Variant }
+import ./helpers { Word }
+import ./names { Name }
+import ./resolve { Outcome, Pick, Request, Status }
+import ./themes { Theme }
 
 // ## Choosing a drawing
 
@@ -37,4 +41,69 @@ pub fn choose(drawings: [Drawing], form: Form) -> Drawing? {
   keep_lowest(edit left, each => each.size)
   keep_lowest(edit left, each => each.scale)
   left.min_by(each => each.file[..])
+}
+
+// ## Resolving a request
+
+// Returns the name's candidates as (theme, name), from the most preferred.
+fn candidates(all: [Theme], name: Name, variant: Variant) -> List<(Size, Name)> {
+  var found = List<(Size, Name)>(), met = List<Name>(), current: Name = name
+  for _ in Word.all {
+    met.push(current)
+    at = nearest_to_know(all, current, variant) else break
+    if has_drawing(all[at], current, variant) {
+      found.push((at, current))
+      break
+    }
+
+    current = all[at].index.aliases[current]
+  }
+
+  for at, theme in all {
+    for each in met {
+      if has_drawing(theme, each, variant) { found.push((at, each)) }
+    }
+  }
+
+  found
+}
+
+fn nearest_to_know(all: [Theme], name: Name, variant: Variant) -> Size? {
+  all.find_where(theme => has_drawing(theme, name, variant) or theme.index.aliases.has(name))
+}
+
+fn has_drawing(theme: Theme, name: Name, variant: Variant) -> Bool {
+  drawn = theme.index.icons.get(name) else return false
+  drawn.any(drawing => suits(drawing, variant))
+}
+
+// Returns the outcome when there are no other themes.
+pub fn outcome_of(all: [Theme], request: Request) -> Outcome {
+  words = request.name.split('-').list()
+  for count in reverse 1..=words.size {
+    tried = Name(words[..count].join("-"))
+    (theme, name) = candidates(all, tried, request.form.variant).first() else continue
+    drawing = choose(all[theme].index.icons[name], request.form) else panic("it has a drawing")
+    return :found(Pick { theme, name, drawing, is_shortened: count < words.size })
+  }
+
+  :missing
+}
+
+// Returns the outcome when there's one more theme to read. It's unknown if it matters whether that
+// theme has every icon or none.
+pub fn early_outcome_of(known: [Theme], request: Request) -> Outcome {
+  full = helpers.theme("full", Word.all.map(word => word.text).join(" "))
+  outcome = outcome_of(known, request)
+  if outcome_of(known + [full], request) == outcome { outcome } else { :unknown }
+}
+
+pub fn status_of(outcome: Outcome, form: Form) -> Status {
+  :found(pick) = outcome else return if outcome is :missing { :missing } else { :unknown }
+  match (pick.theme == 0, pick.is_shortened, fits(pick.drawing, form)) {
+    (true, false, true) => :own
+    (true, false, false) => :wrong_size
+    (true, true, _) => :generic
+    (false, _, _) => :borrowed
+  }
 }

@@ -1,4 +1,7 @@
+import random
 import ./helpers { Depth, Fact, SmallForm, Word, lineage_of, themes_from, themes_of }
+import ./model
+import ./worlds
 
 fn describe(contents: [Str], name: Name, read_count: Int = 9, variant: Variant = :light) -> Text {
   form = Form { size: 16, scale: 1, variant }
@@ -43,51 +46,31 @@ test "what depends on an unread theme is unknown, and the rest isn't" {
   expect describe(contents, "f", 2) == "borrowed t1/f"
 }
 
-// ## A plain model
+// ## Against a plain model
 
-// Returns the name's candidates as (theme, name), from the most preferred.
-fn candidates(all: [Theme], name: Text, variant: Variant) -> List<(Int, Text)> {
-  var found = List<(Int, Text)>(), met = List<Text>(), current = copy name
-  for _ in Word.all {
-    met.push(current)
-    at = all.find_where(theme => {
-      has_drawing(theme, current, variant) or theme.index.aliases.has(Name(current))
-    }) else break
-
-    if has_drawing(all[at], current, variant) {
-      found.push((at, current))
-      break
+// Compares the whole outcome and its status, after each theme is read.
+fn compare_with_model(all: [Theme], request: Request) {
+  for count in 1..=all.size {
+    expected = if count < all.size {
+      model.early_outcome_of(all[..count], request)
+    } else {
+      model.outcome_of(all, request)
     }
 
-    current = all[at].index.aliases[Name(current)]
+    outcome = resolve(lineage_of(all, count), request)
+    expect outcome == expected
+    expect outcome.status(request.form) == model.status_of(expected, request.form)
   }
-
-  for at, theme in all {
-    for each in met {
-      if has_drawing(theme, each, variant) { found.push((at, each)) }
-    }
-  }
-
-  found
-}
-
-fn has_drawing(theme: Theme, name: Str, variant: Variant) -> Bool {
-  drawn = theme.index.icons.get(Name(name)) else return false
-  drawn.any(drawing => (drawing.variant else variant) == variant)
 }
 
 test "matches a plain model" (facts: List<Fact>, word: Word, small: SmallForm) {
-  all = themes_from(facts)
-  parts = word.text.split('-').list()
-  var expected = List<(Int, Text)>()
-  for count in reverse 1..=parts.size {
-    expected.append(candidates(all, parts[..count].join("-"), small.variant))
-  }
+  compare_with_model(themes_from(facts), Request { name: Name(word.text), form: small.form() })
+}
 
-  match resolve(lineage_of(all), Request { name: Name(word.text), form: small.form() }) {
-    :found(pick) => expect expected.first() == (Int(pick.theme), Text(pick.name))
-    :missing => expect expected.is_empty()
-    :unknown => panic("every theme was read")
+test "matches a plain model on crowded themes" (seed: u32) {
+  var rng = random.new(seed)
+  for _ in 0..30 {
+    compare_with_model(worlds.random_themes(edit rng, 3), worlds.random_request(edit rng))
   }
 }
 

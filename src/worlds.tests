@@ -1,0 +1,53 @@
+// Random themes and requests. They're small but crowded, so that aliases chain and loop, and
+// drawings compete.
+import random { Rng }
+import ./drawings { Drawing, Form, IconSize, Variant }
+import ./helpers { Word }
+import ./names { FilePath, Id, Name }
+import ./resolve { Request }
+import ./themes { Index, Theme }
+
+fn random_name(edit rng: Rng) -> Name { Name(Word.all[rng.below(Word.all.size)].text) }
+
+fn random_form(edit rng: Rng) -> Form {
+  Form {
+    size: 16 * rng.between(1, 3),
+    scale: if rng.chance(0.2) { 2 } else { 1 },
+    variant: if rng.chance(0.5) { :dark } else { :light },
+  }
+}
+
+pub fn random_request(edit rng: Rng) -> Request {
+  Request { name: random_name(edit rng), form: random_form(edit rng) }
+}
+
+fn random_drawing(edit rng: Rng) -> Drawing {
+  form = random_form(edit rng)
+  Drawing {
+    file: FilePath("{rng.below(9)}.svg"),
+    size: form.size,
+    scale: form.scale,
+    max_size: if rng.chance(0.3) { IconSize.of(48) } else { none },
+    variant: if rng.chance(0.5) { form.variant } else { none },
+  }
+}
+
+fn random_index(edit rng: Rng) -> Index {
+  var index = Index { icons: Map() }
+  for _ in 0..rng.below(4) {
+    name = random_name(edit rng)
+    index.icons[name] = List.filled_by(rng.below(4), _ => random_drawing(edit rng))
+  }
+
+  for _ in 0..rng.below(4) {
+    name = random_name(edit rng)
+    index.aliases[name] = random_name(edit rng)
+  }
+
+  index
+}
+
+// They're named t0, t1 and so on, and have no parents.
+pub fn random_themes(edit rng: Rng, count: Size) -> List<Theme> {
+  List.filled_by(count, at => Theme { id: Id("t{at}"), index: random_index(edit rng) })
+}
