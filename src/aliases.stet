@@ -92,6 +92,32 @@ proof fn entry_is_kept(early: [Theme], late: [Theme], name: Name, variant: Varia
     or look_up(late, name, variant) == look_up(early, name, variant)
 }
 
+pub proof fn trail_ignores_order(a: [Theme], b: [Theme], name: Name, variant: Variant) {
+  require themes.are_alike(a, b)
+
+  claim follow(a, name, variant) == follow(b, name, variant)
+
+  prove every each: Name { look_up(a, each, variant) == look_up(b, each, variant) } by {
+    entry_ignores_order(a, b, each, variant)
+  }
+
+  (in_a, in_b) = (follow(a, name, variant).names, follow(b, name, variant).names)
+  prove is_path(b, name, variant, in_a)
+  paths_agree(b, name, variant, in_a, in_b, min(in_a.size, in_b.size))
+}
+
+proof fn entry_ignores_order(a: [Theme], b: [Theme], name: Name, variant: Variant) {
+  require themes.are_alike(a, b)
+
+  claim look_up(a, name, variant) == look_up(b, name, variant)
+
+  prove every i in 0..a.size { a[i].draws(name, variant) == b[i].draws(name, variant) } by {
+    themes.draw_alike(a[i], b[i], name, variant)
+  }
+
+  prove every i in 0..a.size { a[i].index.aliases.get(name) == b[i].index.aliases.get(name) }
+}
+
 proof fn paths_agree(lineage: [Theme], name: Name, variant: Variant, a: [Name], b: [Name], n: Int) {
   require is_path(lineage, name, variant, a), is_path(lineage, name, variant, b)
   require 1 <= n <= min(a.size, b.size)

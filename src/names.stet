@@ -21,6 +21,8 @@ fn is_path_part(text: Str) -> Bool {
 
 // Drops the last word of a name, so that "document-save-as" becomes "document-save".
 pub fn shorten(name: Name) -> Name? {
+  claim if result is some(shorter) { shorter.size < name.size }
+
   (rest, some(_)) = name.cut_last('-') else return none
   Name.of(rest)
 }

@@ -38,8 +38,16 @@ pub fn resolve(lineage: Lineage, request: Request) -> Outcome {
     :unknown => result is :unknown
   }
 
+  claim is_outcome_from(lineage, request, request.name, result)
+
   var name: Name = request.name
   loop {
+    invariant every outcome: Outcome {
+      if is_outcome_from(lineage, request, name, outcome) {
+        is_outcome_from(lineage, request, request.name, outcome)
+      }
+    }
+
     invariant name == request.name or locate(lineage, request.name, request.form.variant) returns _
 
     match locate(lineage, name, request.form.variant) {
@@ -51,6 +59,80 @@ pub fn resolve(lineage: Lineage, request: Request) -> Outcome {
       :nowhere => name = names.shorten(name) else return :missing
       :unknown => return :unknown
     }
+  }
+}
+
+// Whether shortening can end in this outcome, once it has got as far as `name`.
+spec fn is_outcome_from(lineage: Lineage, request: Request, name: Name, outcome: Outcome) -> Bool {
+  decreases name.size
+
+  variant = request.form.variant
+  locate(lineage, name, variant) returns _ and match locate(lineage, name, variant) {
+    :at(theme, drawn_name) => outcome is :found(pick)
+      and pick.theme == theme
+      and pick.name == drawn_name
+      and pick.is_shortened == (name != request.name)
+    :nowhere => match names.shorten(name) {
+      some(shorter) => is_outcome_from(lineage, request, shorter, outcome)
+      none => outcome is :missing
+    }
+    :unknown => outcome is :unknown
+  }
+}
+
+// The order of an index's icons, aliases and drawings doesn't affect what a request gets.
+pub proof fn order_is_ignored(a: Lineage, b: Lineage, request: Request) {
+  require themes.are_alike(a.themes, b.themes), a.is_complete() == b.is_complete()
+
+  claim resolve(a, request) == resolve(b, request)
+
+  (from_a, from_b) = (resolve(a, request), resolve(b, request))
+  shortening_ignores_order(a, b, request, request.name, from_a, from_b)
+  if from_a is :found(pick) {
+    prove themes.is_alike(a.themes[pick.theme], b.themes[pick.theme])
+    drawings.order_is_ignored(
+      themes.drawings_of(a.themes[pick.theme], pick.name),
+      themes.drawings_of(b.themes[pick.theme], pick.name),
+      request.form,
+    )
+  }
+}
+
+proof fn shortening_ignores_order(
+  a: Lineage,
+  b: Lineage,
+  request: Request,
+  name: Name,
+  from_a: Outcome,
+  from_b: Outcome,
+) {
+  require themes.are_alike(a.themes, b.themes), a.is_complete() == b.is_complete()
+  require is_outcome_from(a, request, name, from_a), is_outcome_from(b, request, name, from_b)
+  decreases name.size
+
+  claim match from_a {
+    :found(pick) => from_b is :found(other) and other == Pick { ..pick, drawing: other.drawing }
+    :missing | :unknown => from_b == from_a
+  }
+
+  location_ignores_order(a, b, name, request.form.variant)
+  if locate(a, name, request.form.variant) is :nowhere and names.shorten(name) is some(shorter) {
+    shortening_ignores_order(a, b, request, shorter, from_a, from_b)
+  }
+}
+
+proof fn location_ignores_order(a: Lineage, b: Lineage, name: Name, variant: Variant) {
+  require themes.are_alike(a.themes, b.themes), a.is_complete() == b.is_complete()
+
+  claim locate(a, name, variant) == locate(b, name, variant)
+
+  aliases.trail_ignores_order(a.themes, b.themes, name, variant)
+  prove every i in 0..a.themes.size {
+    every each: Name {
+      a.themes[i].draws(each, variant) == b.themes[i].draws(each, variant)
+    }
+  } by {
+    themes.draw_alike(a.themes[i], b.themes[i], each, variant)
   }
 }
 

@@ -24,6 +24,32 @@ pub spec fn begins(early: [Theme], late: [Theme]) -> Bool {
   early.size <= late.size and every i in 0..early.size { identical(early[i], late[i]) }
 }
 
+// Whether the themes differ only in the order of their icons, their aliases and each icon's
+// drawings.
+pub spec fn are_alike(a: [Theme], b: [Theme]) -> Bool {
+  a.size == b.size and every i in 0..a.size { is_alike(a[i], b[i]) }
+}
+
+pub spec fn is_alike(a: Theme, b: Theme) -> Bool {
+  a.index.aliases == b.index.aliases and every name: Name {
+    every drawing in drawings_of(a, name) { drawings_of(b, name).has(drawing) }
+      and every drawing in drawings_of(b, name) { drawings_of(a, name).has(drawing) }
+  }
+}
+
+pub spec fn drawings_of(theme: Theme, name: Name) -> [Drawing] {
+  theme.index.icons.get(name) else []
+}
+
+pub proof fn draw_alike(a: Theme, b: Theme, name: Name, variant: Variant) {
+  require is_alike(a, b)
+
+  claim a.draws(name, variant) == b.draws(name, variant)
+
+  prove every drawing in drawings_of(a, name) { drawings_of(b, name).has(drawing) }
+  prove every drawing in drawings_of(b, name) { drawings_of(a, name).has(drawing) }
+}
+
 // The themes that have been read, in search order: the artist's, then its first parent with all of
 // that one's ancestors, then its second parent, and so on. Each comes once.
 //
