@@ -2,7 +2,7 @@
 // shares the program's types, and has to share none of its logic.
 import ./drawings { Drawing, Form, Variant }
 import ./helpers { Word }
-import ./names { Name }
+import ./names { Id, Name }
 import ./resolve { Outcome, Pick, Request, Status }
 import ./themes { Theme }
 
@@ -106,4 +106,20 @@ pub fn status_of(outcome: Outcome, form: Form) -> Status {
     (true, true, _) => :generic
     (false, _, _) => :borrowed
   }
+}
+
+// ## Searching the parents
+
+// Returns the theme and all its ancestors, including those that don't exist.
+pub fn search_order(all: [Theme], first: Id) -> List<Id> {
+  var order = List<Id>()
+  visit(all, first, edit order)
+  order
+}
+
+fn visit(all: [Theme], id: Id, edit order: List<Id>) {
+  if order.has(id) { return }
+  order.push(id)
+  theme = all.first_where(each => each.id == id) else return
+  for parent in theme.index.parents { visit(all, parent, edit order) }
 }

@@ -61,13 +61,67 @@ pub type Lineage {
   waiting: List<Id> = [],              // The last is the next to be searched.
   visited: Set<Id> = Set(),
 }
+  // A theme is visited once it's been read, or found not to exist.
+  claim every id: Id {
+    @visited.has(id) == (@themes.any(theme => theme.id == id) or @absent.has(id))
+  }
+  claim if @waiting.last() is some(id) { not @visited.has(id) }
+  claim if @visited.is_empty() {
+    @waiting.size == 1 and @themes.is_empty()
+  } else {
+    is_in_order(@waiting, @themes, @visited)
+  }
+
+// The search order, with no stack. The next theme is the first unvisited parent of the latest theme
+// that has one.
+spec fn next_parent(themes: [Theme], visited: Set<Id>) -> Id? {
+  claim match result {
+    some(id) => not visited.has(id) and any theme in themes { theme.index.parents.has(id) }
+    none => every theme in themes {
+      every id in theme.index.parents { visited.has(id) }
+    }
+  }
+
+  latest = themes.last() else return none
+  latest.index.parents.first_where(id => not visited.has(id))
+    else next_parent(themes[..themes.size - 1], visited)
+}
+
+// Whether `waiting` gives the search order, now and after any more themes have been visited.
+spec fn is_in_order(waiting: [Id], themes: [Theme], visited: Set<Id>) -> Bool {
+  every later: Set<Id> {
+    if every id in visited { later.has(id) } {
+      waiting.last_where(id => not later.has(id)) == next_parent(themes, later)
+    }
+  }
+}
 
 pub fn Lineage.new(take theme: Id) -> Lineage { Lineage { waiting: [theme] } }
 
 // Returns the theme to read next, or none if they've all been read.
-pub fn Lineage.next(self) -> Id? { @waiting.last() }
+pub fn Lineage.next(self) -> Id? {
+  claim if not @themes.is_empty() { result == next_parent(@themes, @visited) }
 
-pub fn Lineage.is_complete(self) -> Bool { @waiting.is_empty() }
+  // No theme is asked for twice.
+  claim if result is some(id) {
+    not @absent.has(id) and every theme in @themes { theme.id != id }
+  }
+
+  @waiting.last()
+}
+
+pub fn Lineage.is_complete(self) -> Bool {
+  // No parent is forgotten.
+  claim if result {
+    every theme in @themes {
+      every parent in theme.index.parents {
+        @absent.has(parent) or @themes.any(each => each.id == parent)
+      }
+    }
+  }
+
+  @waiting.is_empty()
+}
 
 // Takes the index of the theme that `next` names.
 pub fn Lineage.add(edit self, take index: Index) {
@@ -75,11 +129,12 @@ pub fn Lineage.add(edit self, take index: Index) {
 
   claim begins(old @themes, @themes) and @themes.size == (old @themes).size + 1
   claim (old self).next() == @themes[@themes.size - 1].id
+  claim identical(@themes[@themes.size - 1].index, old index) and @absent == old @absent
 
-  id = @visit_next()
+  id = visit_next(edit @waiting, edit @visited)
   @waiting.append(index.parents.reversed())
   @themes.push(Theme { id, index })
-  @drop_visited()
+  drop_visited(edit @waiting, @visited)
 }
 
 // Goes on without the theme that `next` names. This is only for one that's known not to exist.
@@ -87,18 +142,23 @@ pub fn Lineage.skip_absent(edit self) {
   require not @is_complete()
 
   claim identical(@themes, old @themes)
+  claim (old self).next() is some(skipped) and @absent == old @absent + [skipped]
 
-  id = @visit_next()
+  id = visit_next(edit @waiting, edit @visited)
   @absent.push(id)
-  @drop_visited()
+  drop_visited(edit @waiting, @visited)
 }
 
-fn Lineage.visit_next(edit self) -> Id {
-  id = @waiting.pop() else panic("a theme is waiting")
-  @visited.add(id)
+fn visit_next(edit waiting: List<Id>, edit visited: Set<Id>) -> Id {
+  id = waiting.pop() else panic("a theme is waiting")
+  visited.add(id)
   id
 }
 
-fn Lineage.drop_visited(edit self) {
-  while @waiting.last() is some(id) and @visited.has(id) { _ = @waiting.pop() }
+fn drop_visited(edit waiting: List<Id>, visited: Set<Id>) {
+  claim waiting.size <= (old waiting).size and waiting == (old waiting)[..waiting.size]
+  claim every i in waiting.size..(old waiting).size { visited.has((old waiting)[i]) }
+  claim if waiting.last() is some(id) { not visited.has(id) }
+
+  while waiting.last() is some(id) and visited.has(id) { _ = waiting.pop() }
 }

@@ -1,3 +1,7 @@
+import random
+import ./model
+import ./worlds
+
 // Reads the whole lineage of the first theme. Each line has a theme and then its parents.
 fn read_lineage(lines: [Str]) -> Lineage {
   families = lines.map(line => line.words().map(word => Id(word)))
@@ -29,6 +33,23 @@ test "a theme that's inherited twice, or from itself, is searched once" {
 test "a parent that doesn't exist is noted once, and the rest are searched" {
   lineage = read_lineage(["a gone b", "b gone"])
   expect lineage.themes.size == 2 and lineage.absent == ["gone"]
+}
+
+test "any family is searched in the order of a plain recursion" (seed: u32) {
+  var rng = random.new(seed)
+  for _ in 0..10 {
+    all = worlds.random_family(edit rng, 6)
+    var lineage = Lineage("t0")
+    for id in model.search_order(all, "t0") {
+      expect lineage.next() == id
+      match all.first_where(theme => theme.id == id) {
+        some(theme) => lineage.add(theme.index)
+        none => lineage.skip_absent()
+      }
+    }
+
+    expect lineage.next() is none
+  }
 }
 
 test "an index has to list its icons, and each name once" {

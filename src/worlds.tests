@@ -51,3 +51,13 @@ fn random_index(edit rng: Rng) -> Index {
 pub fn random_themes(edit rng: Rng, count: Size) -> List<Theme> {
   List.filled_by(count, at => Theme { id: Id("t{at}"), index: random_index(edit rng) })
 }
+
+// The same, with parents. One may be repeated, be the theme's own descendant, or not exist.
+pub fn random_family(edit rng: Rng, count: Size) -> List<Theme> {
+  var all = random_themes(edit rng, count)
+  for edit theme in all {
+    theme.index.parents = List.filled_by(rng.between(0, 4), _ => Id("t{rng.below(count + 1)}"))
+  }
+
+  all
+}
