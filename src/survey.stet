@@ -8,7 +8,7 @@ import ./loops { Loop }
 import ./names { Id, Name }
 import ./ranking { Suggestion }
 import ./resolve { Request }
-import ./themes { Index, Lineage }
+import ./themes { Index, Lineage, Theme }
 
 // `problems` says what couldn't be fetched, so the survey is whole only if it's empty.
 pub data Survey {
@@ -24,16 +24,16 @@ pub data Survey {
 pub data CannotStart { message: Text }
 
 pub fn run(app_server: Server, theme_server: Server, theme: Id) -> Survey {
+  // These are the only two ways in for a theme, so their claims cover the whole survey.
+  claim never uses read_next except [read_own_theme, read_parents]
+  claim never uses Lineage.add except [read_own_theme, read_parents]
+  claim never uses Lineage.skip_absent except [read_parents]
+
   var problems = List<Text>()
   requested = read_applications(app_server, edit problems)
   requests = Set.of(requested.flat_map(app => app.requests)).keys()
 
-  var lineage = Lineage(theme)
-  own_index = read_index(theme_server, theme).value() catch Unavailable { cause } {
-    fail CannotStart { message: "can't read the theme {theme}: {cause}" }
-  }
-
-  lineage.add(own_index)
+  var lineage = read_own_theme(theme_server, theme)
   read_parents(theme_server, edit lineage, requests) catch Unavailable { cause } {
     problems.push("can't read the theme {lineage.next() else panic("it's still unread")}: {cause}")
   }
@@ -77,8 +77,22 @@ fn read_applications(server: Server, edit problems: List<Text>) -> List<Applicat
 
 // ## Themes
 
-fn read_index(server: Server, theme: Id) -> fetch.Fetched<Index> {
+fn read_next(server: Server, lineage: Lineage) -> fetch.Fetched<Index> {
+  theme = lineage.next() else panic("a theme is waiting")
   server.json<Index>("/{theme}/index.json")
+}
+
+fn read_own_theme(server: Server, theme: Id) -> Lineage {
+  claim read_next.calls.size <= 1
+  claim before Lineage.add(_, _) { last web.Client.send returned sent and fetch.has_file(sent) }
+
+  var lineage = Lineage(theme)
+  index = read_next(server, lineage).value() catch Unavailable { cause } {
+    fail CannotStart { message: "can't read the theme {theme}: {cause}" }
+  }
+
+  lineage.add(index)
+  lineage
 }
 
 // Reads one parent at a time, until every request has its answer. It fails at a parent that can't
@@ -92,12 +106,63 @@ fn read_parents(server: Server, edit lineage: Lineage, take requests: List<Reque
   // Nor does a stand-in, such as an empty index, take the place of one that didn't come.
   claim before Lineage.add(_, _) { last web.Client.send returned sent and fetch.has_file(sent) }
 
+  // A parent is fetched only while some request has no answer.
+  claim before read_next(_, known) {
+    any request in old requests { resolve.resolve(known, request) is :unknown }
+  }
+
+  claim never uses Http except [read_next]
+
+  // It doesn't stop too soon, either.
+  claim if succeeds {
+    every request in old requests {
+      if resolve.resolve(lineage, request) returns outcome { outcome is not :unknown }
+    }
+  }
+
   var open = take requests
-  while lineage.next() is some(parent) {
+  while not lineage.is_complete() {
+    invariant every request in open { (old requests).has(request) }
+    invariant every request in old requests {
+      open.has(request) or is_settled(lineage.themes, request)
+    }
+
     open.retain(request => resolve.resolve(lineage, request) is :unknown)
+    prove every request in old requests {
+      open.has(request) or is_settled(lineage.themes, request)
+    } by {
+      if resolve.resolve(lineage, request) returns _ { stays_settled(lineage, request) }
+    }
+
     if open.is_empty() { return }
 
-    fetched = read_index(server, parent)
+    fetched = read_next(server, lineage)
     if fetched is :absent { lineage.skip_absent() } else { lineage.add(fetched.value()) }
+  }
+}
+
+// Whether the request has an answer in any lineage that starts with these themes.
+spec fn is_settled(known: [Theme], request: Request) -> Bool {
+  every later: Lineage {
+    if themes.begins(known, later.themes) {
+      if resolve.resolve(later, request) returns outcome { outcome is not :unknown }
+    }
+  }
+}
+
+proof fn stays_settled(lineage: Lineage, request: Request) {
+  require not lineage.is_complete()
+
+  claim resolve.resolve(lineage, request) is :unknown or is_settled(lineage.themes, request)
+
+  prove every later: Lineage {
+    if themes.begins(lineage.themes, later.themes)
+        and resolve.resolve(lineage, request) is not :unknown {
+      if resolve.resolve(later, request) returns outcome { outcome is not :unknown }
+    }
+  } by {
+    if resolve.resolve(later, request) returns _ {
+      resolve.answer_is_final(lineage, later, request)
+    }
   }
 }
