@@ -53,6 +53,13 @@ pub fn follow(lineage: [Theme], name: Name, variant: Variant) -> Trail {
   }
 }
 
+// Whether this is a whole trail, as `follow` returns.
+pub spec fn is_trail(lineage: [Theme], name: Name, variant: Variant, trail: Trail) -> Bool {
+  is_path(lineage, name, variant, trail.names)
+    and trail.end == look_up(lineage, trail.last_name(), variant)
+    and if trail.end is :alias(target) { trail.names.has(target) }
+}
+
 // Whether `path` starts at `name`, goes from each alias to its target, and repeats no name.
 pub spec fn is_path(lineage: [Theme], name: Name, variant: Variant, path: [Name]) -> Bool {
   path.size > 0

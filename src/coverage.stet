@@ -10,6 +10,13 @@ pub data Answer { request: Request, outcome: Outcome }
 pub data Coverage { id: Id, answers: List<Answer> }
 
 pub fn of(app: Application, lineage: Lineage) -> Coverage {
+  // Every request is answered, and nothing else is.
+  claim result.id == app.id
+  claim every request in app.requests { result.answers.any(answer => answer.request == request) }
+  claim every answer in result.answers {
+    app.requests.has(answer.request) and answer.outcome == resolve.resolve(lineage, answer.request)
+  }
+
   var requests = app.requests.sorted_by(request => (request.name[..], request.form.sort_key()))
   requests.dedup()
   answers = requests.map(request => Answer { request, outcome: resolve.resolve(lineage, request) })
@@ -22,4 +29,8 @@ pub fn Coverage.count(self, status: Status) -> Int {
   @answers.count(answer => answer.status() == status)
 }
 
-pub fn Coverage.is_complete(self) -> Bool { @count(:own) == @answers.size }
+pub fn Coverage.is_complete(self) -> Bool {
+  claim result == every answer in @answers { answer.status() is :own }
+
+  @count(:own) == @answers.size
+}

@@ -1,6 +1,6 @@
 // The drawing list: which icons the artist should draw, and in what order.
 import ./aliases
-import ./coverage { Coverage }
+import ./coverage { Answer, Coverage }
 import ./drawings { Form }
 import ./names { Id, Name }
 import ./resolve { Request }
@@ -18,13 +18,19 @@ pub data Suggestion {
 // Returns the icons that complete the most applications first, then those that help the most, and
 // then goes by name.
 pub fn rank(apps: [Coverage], lineage: Lineage) -> List<Suggestion> {
+  claim every suggestion in result { is_sound(suggestion, apps, lineage) }
+
   var by_name = Map<Name, Suggestion>()
   for app in apps {
+    invariant every key, each in by_name { each.name == key and is_sound(each, apps, lineage) }
+
     needed = gaps(app, lineage)
 
     // An unknown answer may be hiding another gap.
     is_one_short = needed.size == 1 and app.count(:unknown) == 0
     for name, forms in needed {
+      invariant every key, each in by_name { each.name == key and is_sound(each, apps, lineage) }
+
       edit suggestion = by_name.get_or_insert(name, Suggestion { name })
       suggestion.forms.extend(forms)
       suggestion.helps.push(app.id)
@@ -34,6 +40,8 @@ pub fn rank(apps: [Coverage], lineage: Lineage) -> List<Suggestion> {
 
   var ranked = by_name.values()
   for edit suggestion in ranked {
+    invariant every each in ranked { is_sound(each, apps, lineage) }
+
     suggestion.forms.sort_by(form => form.sort_key())
     suggestion.forms.dedup()
   }
@@ -42,10 +50,54 @@ pub fn rank(apps: [Coverage], lineage: Lineage) -> List<Suggestion> {
   ranked
 }
 
+// Whether each form is wanted under this name, and each application that the suggestion is said to
+// complete lacks nothing else.
+pub spec fn is_sound(suggestion: Suggestion, apps: [Coverage], lineage: Lineage) -> Bool {
+  every form in suggestion.forms { is_wanted(suggestion.name, form, lineage) }
+    and every id in suggestion.completes {
+      any app in apps {
+        app.id == id and lacks_only(app, suggestion.name, suggestion.forms, lineage)
+      }
+    }
+}
+
+pub spec fn is_wanted(name: Name, form: Form, lineage: Lineage) -> Bool {
+  any request: Request { request.form == form and ends_at(request, name, lineage) }
+}
+
+pub spec fn lacks_only(app: Coverage, name: Name, forms: [Form], lineage: Lineage) -> Bool {
+  every answer in app.answers {
+    answer.status() is :own
+      or (ends_at(answer.request, name, lineage) and forms.has(answer.request.form))
+  }
+}
+
+// Whether the request's aliases end at this name, or pass it and never end.
+pub spec fn ends_at(request: Request, name: Name, lineage: Lineage) -> Bool {
+  opaque
+  any trail: aliases.Trail {
+    aliases.is_trail(lineage.themes, request.name, request.form.variant, trail)
+      and trail.names.has(name)
+      and (trail.end is :alias(_) or trail.names.last() == name)
+  }
+}
+
 // Returns the icons that the application is known to need, each with its forms.
 fn gaps(app: Coverage, lineage: Lineage) -> Map<Name, List<Form>> {
+  claim every name, forms in result {
+    every form in forms { is_wanted(name, form, lineage) }
+  }
+
+  claim every answer in app.answers { is_listed(answer, result, lineage) }
+
   var needed = Map<Name, List<Form>>()
-  for answer in app.answers {
+  for at, answer in app.answers {
+    invariant every name, forms in needed {
+      every form in forms { is_wanted(name, form, lineage) }
+    }
+
+    invariant every i in 0..at { is_listed(app.answers[i], needed, lineage) }
+
     match answer.status() {
       :own | :unknown => {}
       :wrong_size | :generic | :borrowed | :missing =>
@@ -56,9 +108,17 @@ fn gaps(app: Coverage, lineage: Lineage) -> Map<Name, List<Form>> {
   needed
 }
 
+spec fn is_listed(answer: Answer, needed: Map<Name, List<Form>>, lineage: Lineage) -> Bool {
+  answer.status() is :own | :unknown or any name, forms in needed {
+    ends_at(answer.request, name, lineage) and forms.has(answer.request.form)
+  }
+}
+
 // Requests whose aliases meet can share a drawing, so this is the name that the aliases end at. For
 // a loop it's the alphabetically first, wherever the request came in.
 fn name_to_draw(request: Request, lineage: Lineage) -> Name {
+  claim ends_at(request, result, lineage)
+
   trail = aliases.follow(lineage.themes, request.name, request.form.variant)
   :alias(repeated) = trail.end else return trail.last_name()
   start = trail.names.find(repeated) else panic("a trail that ends in an alias has its target")
