@@ -125,7 +125,36 @@ proof fn entry_ignores_order(a: [Theme], b: [Theme], name: Name, variant: Varian
   prove every i in 0..a.size { a[i].index.aliases.get(name) == b[i].index.aliases.get(name) }
 }
 
-proof fn paths_agree(lineage: [Theme], name: Name, variant: Variant, a: [Name], b: [Name], n: Int) {
+// A path that ends in a drawing shares no name with a trail that loops.
+pub proof fn never_joins_loop(
+  lineage: [Theme],
+  variant: Variant,
+  name: Name,
+  path: [Name],
+  other: Name,
+  trail: Trail,
+  at: Int,
+) {
+  require is_path(lineage, name, variant, path), 0 <= at < path.size
+  require look_up(lineage, path[path.size - 1], variant) is :drawn(_)
+  require is_trail(lineage, other, variant, trail), trail.end is :alias(_)
+  decreases path.size - at
+
+  claim not trail.names.has(path[at])
+
+  if at + 1 < path.size {
+    never_joins_loop(lineage, variant, name, path, other, trail, at + 1)
+  }
+}
+
+pub proof fn paths_agree(
+  lineage: [Theme],
+  name: Name,
+  variant: Variant,
+  a: [Name],
+  b: [Name],
+  n: Int,
+) {
   require is_path(lineage, name, variant, a), is_path(lineage, name, variant, b)
   require 1 <= n <= min(a.size, b.size)
 

@@ -13,14 +13,21 @@ pub fn of(app: Application, lineage: Lineage) -> Coverage {
   // Every request is answered, and nothing else is.
   claim result.id == app.id
   claim every request in app.requests { result.answers.any(answer => answer.request == request) }
-  claim every answer in result.answers {
-    app.requests.has(answer.request) and answer.outcome == resolve.resolve(lineage, answer.request)
-  }
+  claim every answer in result.answers { app.requests.has(answer.request) }
+  claim result.is_from(lineage)
 
   var requests = app.requests.sorted_by(request => (request.name[..], request.form.sort_key()))
   requests.dedup()
   answers = requests.map(request => Answer { request, outcome: resolve.resolve(lineage, request) })
   Coverage { id: app.id, answers }
+}
+
+// Whether each answer is the one that this lineage gives.
+pub spec fn Coverage.is_from(self, lineage: Lineage) -> Bool {
+  every answer in @answers {
+    resolve.resolve(lineage, answer.request) returns _
+      and answer.outcome == resolve.resolve(lineage, answer.request)
+  }
 }
 
 pub fn Answer.status(self) -> Status { @outcome.status(@request.form) }

@@ -1,10 +1,12 @@
 // The drawing list: which icons the artist should draw, and in what order.
+part proofs/ranking
+
 import ./aliases
 import ./coverage { Answer, Coverage }
-import ./drawings { Form }
+import ./drawings { Drawing, Form, Variant }
 import ./names { Id, Name }
 import ./resolve { Request }
-import ./themes { Lineage }
+import ./themes { Lineage, Theme }
 
 // An icon to draw. Once it's drawn in all of `forms`, the applications in `completes` are complete.
 // `helps` has every application that it improves, including those.

@@ -34,7 +34,7 @@ pub fn resolve(lineage: Lineage, request: Request) -> Outcome {
   claim match locate(lineage, request.name, request.form.variant) {
     :at(theme, name) =>
       result is :found(pick) and pick.theme == theme and pick.name == name and not pick.is_shortened
-    :nowhere => true
+    :nowhere => if result is :found(pick) { pick.is_shortened }
     :unknown => result is :unknown
   }
 
@@ -221,4 +221,43 @@ pub fn Outcome.status(self, form: Form) -> Status {
     :missing => :missing
     :unknown => :unknown
   }
+}
+
+// Whether the request's aliases lead along `path` to a drawing of the artist's that's made for it.
+pub spec fn leads_to_own(all: [Theme], request: Request, path: [Name]) -> Bool {
+  aliases.is_path(all, request.name, request.form.variant, path)
+    and all.size > 0
+    and any drawing in themes.drawings_of(all[0], path[path.size - 1]) {
+      drawing.suits(request.form.variant) and drawings.is_made_for(drawing, request.form)
+    }
+}
+
+// These two say that a request is the artist's own exactly when there's such a path.
+pub proof fn is_own_along(lineage: Lineage, request: Request, path: [Name]) {
+  require leads_to_own(lineage.themes, request, path)
+
+  claim resolve(lineage, request).status(request.form) is :own
+
+  variant = request.form.variant
+  trail = aliases.follow(lineage.themes, request.name, variant)
+  prove aliases.look_up(lineage.themes, path[path.size - 1], variant) == :drawn(0)
+  aliases.paths_agree(
+    lineage.themes,
+    request.name,
+    variant,
+    path,
+    trail.names,
+    min(path.size, trail.names.size),
+  )
+  prove trail.names.size == path.size
+}
+
+pub proof fn own_has_path(lineage: Lineage, request: Request) {
+  require resolve(lineage, request).status(request.form) is :own
+
+  claim leads_to_own(
+    lineage.themes,
+    request,
+    aliases.follow(lineage.themes, request.name, request.form.variant).names,
+  )
 }

@@ -29,6 +29,13 @@ pub fn run(app_server: Server, theme_server: Server, theme: Id) -> Survey {
   claim never uses Lineage.add except [read_own_theme, read_parents]
   claim never uses Lineage.skip_absent except [read_parents]
 
+  // All that it reports comes from the same themes, so what's proved of each part holds of a run.
+  claim if succeeds {
+    every app in result.apps { app.is_from(result.lineage) }
+      and result.suggestions == ranking.rank(result.apps, result.lineage)
+      and result.loops == loops.find(result.lineage.themes)
+  }
+
   var problems = List<Text>()
   requested = read_applications(app_server, edit problems)
   requests = Set.of(requested.flat_map(app => app.requests)).keys()
