@@ -5,6 +5,7 @@ import ./helpers { Word }
 import ./names { Id, Name }
 import ./resolve { Outcome, Pick, Request, Status }
 import ./themes { Theme }
+import ./worlds { World }
 
 // ## Choosing a drawing
 
@@ -122,4 +123,25 @@ fn visit(all: [Theme], id: Id, edit order: List<Id>) {
   order.push(id)
   theme = all.first_where(each => each.id == id) else return
   for parent in theme.index.parents { visit(all, parent, edit order) }
+}
+
+// What a run should ask for, and what it then knows. `is_whole` is true if it read every ancestor.
+pub data Search { asked: List<Id> = [], known: List<Theme> = [], is_whole: Bool = false }
+
+pub fn search(world: World) -> Search {
+  requests = world.apps.flat_map(app => app.requests)
+  var done = Search {}
+  for at, id in search_order(world.themes, "t0") {
+    is_needed = at == 0 or requests.any(request => done.outcome(request) is :unknown)
+    if not is_needed { return done }
+    done.asked.push(id)
+    if world.silent == id { return done }
+    done.known.extend(world.themes.filter(theme => theme.id == id))
+  }
+
+  Search { ..done, is_whole: true }
+}
+
+pub fn Search.outcome(self, request: Request) -> Outcome {
+  if @is_whole { outcome_of(@known, request) } else { early_outcome_of(@known, request) }
 }

@@ -1,6 +1,7 @@
 // Random themes and requests. They're small but crowded, so that aliases chain and loop, and
 // drawings compete.
 import random { Rng }
+import ./coverage { Application }
 import ./drawings { Drawing, Form, IconSize, Variant }
 import ./helpers { Word }
 import ./names { FilePath, Id, Name }
@@ -60,4 +61,35 @@ pub fn random_family(edit rng: Rng, count: Size) -> List<Theme> {
   }
 
   all
+}
+
+// All that the two servers hold. The artist's theme is t0, and the index of `silent` times out.
+pub data World { themes: List<Theme>, silent: Id?, apps: List<Application> }
+
+pub fn random_world(edit rng: Rng) -> World {
+  World {
+    themes: random_family(edit rng, 5),
+    silent: if rng.chance(0.5) { Id("t{rng.between(1, 4)}") } else { none },
+    apps: List.filled_by(rng.between(1, 4), at => Application {
+      id: Id("app{at}"),
+      requests: List.filled_by(rng.below(4), _ => random_request(edit rng)),
+    }),
+  }
+}
+
+// Returns the same world, with a new order for everything but the lists of parents.
+pub fn World.shuffled(self, edit rng: Rng) -> World {
+  var world = copy self
+  rng.shuffle(edit world.apps)
+  for edit app in world.apps { rng.shuffle(edit app.requests) }
+  for edit theme in world.themes {
+    var icons = theme.index.icons.entry_list(), aliases = theme.index.aliases.entry_list()
+    rng.shuffle(edit icons)
+    rng.shuffle(edit aliases)
+    for edit icon in icons { rng.shuffle(edit icon.value) }
+    theme.index.icons = Map.of(icons, icon => (icon.key, icon.value))
+    theme.index.aliases = Map.of(aliases, alias => (alias.key, alias.value))
+  }
+
+  world
 }
