@@ -170,6 +170,20 @@ test "the folder has the page, its pictures and the drawing list" {
   })
 }
 
+test "a loop is printed and saved, even if the report is incomplete" {
+  with_servers(command => {
+    Peers.files["themes/art/index.json"] =
+      art_index.replace(`"up": "top"`, `"up": "<b>", "<b>": "up"`)
+    set_peer_behavior("themes", Behavior { path: "/base", response: :stall })
+    run = run_command(command)
+    expect run.exit_code == 3 and run.stdout.contains("Alias loops:\n  <b> -> up -> <b>\n\n")
+    expect read_file("out/drawing-list.txt") == run.stdout
+
+    html = read_file("out/index.html") else ""
+    expect html.contains("<li>&lt;b&gt; -&gt; up -&gt; &lt;b&gt;</li>")
+  })
+}
+
 test "a second run removes the pictures that are no longer used, and nothing else" {
   with_servers(command => {
     expect run_command(command).exit_code == 0

@@ -145,3 +145,27 @@ pub fn search(world: World) -> Search {
 pub fn Search.outcome(self, request: Request) -> Outcome {
   if @is_whole { outcome_of(@known, request) } else { early_outcome_of(@known, request) }
 }
+
+// ## Alias loops
+
+// Returns each loop as its names, from the alphabetically first and back to it.
+pub fn loops_in(all: [Theme]) -> List<List<Name>> {
+  var found = List<List<Name>>()
+  for word in Word.all {
+    for variant in Variant.all {
+      var chain: List<Name> = [Name(word.text)]
+      for _ in Word.all {
+        name = chain[chain.size - 1]
+        at = nearest_to_know(all, name, variant) else break
+        if has_drawing(all[at], name, variant) { break }
+        chain.push(all[at].index.aliases[name])
+        if chain.last() == chain[0] {
+          if chain.min() == chain[0] { found.push_unique(chain) }
+          break
+        }
+      }
+    }
+  }
+
+  found
+}

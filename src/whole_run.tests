@@ -3,8 +3,11 @@
 import json
 import random { Rng }
 import web
+import ./coverage { Coverage }
+import ./drawings { Drawing, Variant }
 import ./fetch { Server }
 import ./model
+import ./names { Name }
 import ./page
 import ./pictures
 import ./report
@@ -115,5 +118,108 @@ test "each request gets the model's answer, and the page shows that picture" (se
     }
 
     expect tiles.is_empty()
+  })
+}
+
+// ## What the artist reads
+
+// Returns the lines under a heading of the report, without their indentation.
+fn Run.section(self, title: Str) -> List<Text> {
+  rest = @text.cut_text("\n{title}:\n").1 else return []
+  rest.cut_text("\n\n").0.lines().map(line => Text(line.trim()))
+}
+
+// Returns the items under a heading of the page.
+fn Run.page_section(self, title: Str) -> List<Text> {
+  rest = @html.cut_text("<h2>{title}</h2><ol>\n").1 else return []
+  items = rest.cut_text("</ol>").0.lines()
+  items.map(item => item.trim_prefix("<li>").trim_suffix("</li>").replace("&gt;", ">"))
+}
+
+test "the report and the page give every loop in the themes that were read, and no other" (
+  seed: u32,
+) {
+  for_some_worlds(seed, (world, edit _rng) => {
+    done = run(world)
+    loops = model.loops_in(model.search(world).known)
+    expected = loops.map(chain => chain.map(name => "{name}").join(" -> "))
+    expect done.section("Alias loops") == expected
+    expect done.page_section("Alias loops") == expected
+  })
+}
+
+// An entry of the drawing list, as read back from the report. `others` are only helped.
+data Entry { name: Name, completes: List<Text>, others: List<Text>, drawings: List<Drawing> }
+
+fn Run.drawing_list(self) -> List<Entry> {
+  @section("Drawing list").chunks(2).map(lines => {
+    heading = lines[0].cut(' ').1 else panic("an entry has a number")
+    Entry {
+      name: Name(heading.cut(':').0),
+      completes: listed_after("completes ", heading),
+      others: listed_after("helps ", heading),
+      drawings: listed_after("draw at ", lines[1]).map(form => drawing_for(form)),
+    }
+  })
+}
+
+fn listed_after(label: Str, line: Str) -> List<Text> {
+  rest = line.cut_text(label).1 else return []
+  rest.cut(';').0.split_text(", ").map(item => Text(item))
+}
+
+// The form is written as "16 light" or "24@2x dark".
+fn drawing_for(form: Str) -> Drawing {
+  (dimensions, variant) = form.cut(' ')
+  (size, scale) = dimensions.trim_suffix("x").cut('@')
+  Drawing {
+    file: "new.svg",
+    size: size.to_int() else panic("a form has a size"),
+    scale: (scale else "1").to_int() else panic("a scale is a number"),
+    variant: Variant.from_name(variant else "") else panic("a form has a variant"),
+  }
+}
+
+fn with_drawn(world: World, entries: [Entry]) -> World {
+  var next = copy world
+  for entry in entries {
+    next.themes[0].index.icons.get_or_insert(entry.name, []).extend(entry.drawings)
+  }
+
+  next
+}
+
+fn Run.apps_where(self, is_wanted: fn(Coverage) -> Bool) -> Set<Text> {
+  Set.of(@found.apps.filter(is_wanted).map(app => "{app.id}"))
+}
+
+test "after I draw what the report says, the next run completes what it promised" (seed: u32) {
+  for_some_worlds(seed, (world, edit _rng) => {
+    first = run(world)
+    complete = first.apps_where(app => app.is_complete())
+    unsure = first.apps_where(app => app.count(:unknown) > 0)
+    for entry in first.drawing_list() {
+      // An application with an unknown icon gets no promise, so it may end up either way.
+      now_complete = run(with_drawn(world, [entry])).apps_where(app => app.is_complete())
+      expect now_complete.difference(unsure) == complete.union(Set.of(entry.completes))
+    }
+
+    last = run(with_drawn(world, first.drawing_list()))
+    expect last.apps_where(app => not app.is_complete()).difference(unsure).is_empty()
+  })
+}
+
+test "the drawing list is ranked, and the page has the same one" (seed: u32) {
+  for_some_worlds(seed, (world, edit _rng) => {
+    done = run(world)
+    keys = done.drawing_list().map(each => (-each.completes.size, -each.others.size, each.name))
+    expect keys.is_sorted()
+
+    items = done.section("Drawing list").chunks(2).map(lines => {
+      heading = lines[0].cut(' ').1 else ""
+      "<b>{heading.replace(":", "</b>")} <small>{lines[1].replace("draw", "Draw")}</small>"
+    })
+
+    expect done.page_section("Drawing list") == items
   })
 }
