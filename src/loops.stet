@@ -19,7 +19,9 @@ pub fn find(lineage: [Theme]) -> List<Loop> {
 
   light = loops_in(links(lineage, :light))
   dark = loops_in(links(lineage, :dark))
-  (light + dark.filter(chain => not light.has(chain))).sorted()
+  var all = (light + dark).sorted()
+  all.dedup()
+  all
 }
 
 spec fn is_loop(targets: Map<Name, Name>, chain: [Name]) -> Bool {
@@ -33,10 +35,12 @@ spec fn leads_to(targets: Map<Name, Name>, path: [Name], end: Name) -> Bool {
   }
 }
 
-// Whether every name that starts a loop is in one of `found`.
+// Whether every name that starts a loop is in one of `found`, which is a loop of the same aliases.
 spec fn covers(found: [Loop], targets: Map<Name, Name>) -> Bool {
   every chain: Loop {
-    if is_loop(targets, chain) { found.any(each => each.has(chain[0])) }
+    if is_loop(targets, chain) {
+      any each in found { is_loop(targets, each) and each.has(chain[0]) }
+    }
   }
 }
 

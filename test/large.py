@@ -8,6 +8,7 @@ import time
 from http.server import BaseHTTPRequestHandler, ThreadingHTTPServer
 
 APPS, REQUESTS_PER_APP, ICONS, LOOP_SIZE, ANCESTORS = 500, 200, 10_000, 100_000, 20
+SHORT_LOOPS = 100_000
 
 
 def drawn(numbers):
@@ -28,6 +29,7 @@ files = {
 }
 for n in range(1, ANCESTORS):
     files[f"/themes/parent{n}/index.json"] = {"parents": [f"parent{n + 1}"], "icons": {}}
+files["/themes/parent1/index.json"]["aliases"] = {f"s{n}": f"s{n}" for n in range(SHORT_LOOPS)}
 
 # Each application has one borrowed icon, and half of them have the same one.
 for n in range(APPS):
@@ -72,6 +74,8 @@ threading.Thread(target=server.serve_forever, daemon=True).start()
 whole = run()
 assert whole.returncode == 0, whole.stderr
 assert "  " + " -> ".join(chain + chain[:1]) + "\n" in whole.stdout
+assert whole.stdout.count(" -> ") == LOOP_SIZE + SHORT_LOOPS
+assert open("out/index.html").read().count(" -&gt; ") == LOOP_SIZE + SHORT_LOOPS
 first = whole.stdout.split("Drawing list:\n")[1].splitlines()[0]
 assert first == f"  1. icon-{ICONS - 1}: completes " + ", ".join(
     sorted(f"app{n}" for n in range(0, APPS, 2))
