@@ -70,6 +70,14 @@ test "whatever has a name that the preview doesn't need is left alone, even a pi
   expect snapshot("out/{name}") + snapshot("work") == before
 }
 
+test "a backup of a picture outlasts the picture" {
+  save_showing(["old"])
+  backup = "{picture_path("old")}.bak"
+  io.Folder.open_to_edit("out").copy_file(picture_path("old"), backup)
+  save_showing([])
+  expect Fs.files["out/{backup}"] == "old".bytes
+}
+
 test "a link isn't taken for the picture that it leads to" {
   save_showing([])
   plant(:link, picture_path("mine"))
