@@ -109,7 +109,6 @@ pub proof fn trail_ignores_order(a: [Theme], b: [Theme], name: Name, variant: Va
   }
 
   (in_a, in_b) = (follow(a, name, variant).names, follow(b, name, variant).names)
-  prove is_path(b, name, variant, in_a)
   paths_agree(b, name, variant, in_a, in_b, min(in_a.size, in_b.size))
 }
 
@@ -118,9 +117,7 @@ proof fn entry_ignores_order(a: [Theme], b: [Theme], name: Name, variant: Varian
 
   claim look_up(a, name, variant) == look_up(b, name, variant)
 
-  prove every i in 0..a.size { a[i].draws(name, variant) == b[i].draws(name, variant) } by {
-    themes.draw_alike(a[i], b[i], name, variant)
-  }
+  prove every i in 0..a.size { a[i].draws(name, variant) == b[i].draws(name, variant) }
 
   prove every i in 0..a.size { a[i].index.aliases.get(name) == b[i].index.aliases.get(name) }
 }

@@ -31,8 +31,6 @@ pub fn rank(apps: [Coverage], lineage: Lineage) -> List<Suggestion> {
     // An unknown answer may be hiding another gap.
     is_one_short = needed.size == 1 and app.count(:unknown) == 0
     for name, forms in needed {
-      invariant every key, each in by_name { each.name == key and is_sound(each, apps, lineage) }
-
       edit suggestion = by_name.get_or_insert(name, Suggestion { name })
       suggestion.forms.extend(forms)
       suggestion.helps.push(app.id)
@@ -94,10 +92,6 @@ fn gaps(app: Coverage, lineage: Lineage) -> Map<Name, List<Form>> {
 
   var needed = Map<Name, List<Form>>()
   for at, answer in app.answers {
-    invariant every name, forms in needed {
-      every form in forms { is_wanted(name, form, lineage) }
-    }
-
     invariant every i in 0..at { is_listed(app.answers[i], needed, lineage) }
 
     match answer.status() {

@@ -89,7 +89,6 @@ pub proof fn order_is_ignored(a: Lineage, b: Lineage, request: Request) {
   (from_a, from_b) = (resolve(a, request), resolve(b, request))
   shortening_ignores_order(a, b, request, request.name, from_a, from_b)
   if from_a is :found(pick) {
-    prove themes.is_alike(a.themes[pick.theme], b.themes[pick.theme])
     drawings.order_is_ignored(
       themes.drawings_of(a.themes[pick.theme], pick.name),
       themes.drawings_of(b.themes[pick.theme], pick.name),

@@ -45,9 +45,6 @@ pub proof fn draw_alike(a: Theme, b: Theme, name: Name, variant: Variant) {
   require is_alike(a, b)
 
   claim a.draws(name, variant) == b.draws(name, variant)
-
-  prove every drawing in drawings_of(a, name) { drawings_of(b, name).has(drawing) }
-  prove every drawing in drawings_of(b, name) { drawings_of(a, name).has(drawing) }
 }
 
 // The themes that have been read, in search order: the artist's, then its first parent with all of

@@ -16,6 +16,7 @@ pub proof fn drawing_completes(
     any app in apps { app.id == id and is_complete_in(app, after) }
   }
 
+  // Each named application lacks only this icon. So its gaps are closed, and the rest is kept.
   prove is_sound(suggestion, apps, before)
   prove every app in apps {
     if lacks_only(app, suggestion.name, suggestion.forms, before) { is_complete_in(app, after) }
@@ -79,7 +80,6 @@ proof fn gap_is_closed(request: Request, suggestion: Suggestion, before: Lineage
   claim resolve.resolve(after, request).status(request.form) is :own
 
   variant = request.form.variant
-  prove after.themes[0].draws(suggestion.name, variant)
   prove every trail: aliases.Trail {
     if aliases.is_trail(before.themes, request.name, variant, trail)
         and trail.names.has(suggestion.name) {
@@ -145,6 +145,5 @@ proof fn alias_is_kept(
 
   claim aliases.look_up(after, name, variant) == aliases.look_up(before, name, variant)
 
-  prove not before[0].draws(name, variant) and not after[0].draws(name, variant)
   prove before[0].index.aliases.get(name) == after[0].index.aliases.get(name)
 }
