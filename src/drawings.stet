@@ -27,7 +27,12 @@ pub data Drawing {
 
 pub Drawing is Json
 
-pub fn Drawing.suits(self, variant: Variant) -> Bool { @variant is none or @variant == variant }
+pub fn Drawing.suits(self, variant: Variant) -> Bool {
+  // Many other claims call this, and would share a slip in it.
+  claim result == ((@variant else variant) == variant)
+
+  @variant is none or @variant == variant
+}
 
 // Whether this was drawn for the form's size and scale.
 pub fn Drawing.fits(self, form: Form) -> Bool {

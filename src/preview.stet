@@ -33,8 +33,8 @@ pub fn save(path: Path, contents: Map<Text, List<u8>>, page: Str, drawing_list: 
   }
 
   // Only a picture that's no longer shown is removed, and only after it's been recognized.
-  claim before io.Folder.remove(_, name, _) {
-    not contents.has(name) and last is_saved_picture(_, name) returned true
+  claim before io.Folder.remove(parent, name, _) {
+    not contents.has(name) and last is_saved_picture(parent, name) returned true
   }
 
   claim never uses files except [
@@ -97,7 +97,7 @@ fn remove_unused(folder: io.Folder, contents: Map<Text, List<u8>>) {
 // may have edited the file, and other programs name files by a hash too.
 fn is_saved_picture(folder: io.Folder, name: Str) -> Bool {
   claim if succeeds and result {
-    last io.Folder.read(_, name, _) returned bytes and pictures.is_named_for(name, bytes)
+    last io.Folder.read(folder, name, _) returned bytes and pictures.is_named_for(name, bytes)
   }
 
   pictures.is_file_name(name)
