@@ -15,6 +15,8 @@ SPEC.md is a short brief, so these were decided here.
   the right size, scale and variant, with no shortening.
 - **Does the ranking suppose that the icons above have been drawn?** No. Each icon is credited with
   the applications that it would complete by itself.
+- **Does rule 4 cover a drawing for both variants, if the list asks for one?** No. If that name is an
+  alias in the other variant, such a drawing overrides the alias, and may be the wrong size there.
 - **Is a picture that I edited inside a preview my own file?** Yes. It's never removed, and a run
   that needs its name saves no page and asks me to move it. The page and drawing-list.txt are always
   the program's, so edits to those are lost.

@@ -19,7 +19,8 @@ It prints a table of the applications, any alias loops, and the drawing list, wh
          draw at 24@2x dark, 32 light
 
 The folder gets that report as drawing-list.txt, and an index.html that shows each application's
-icons at their sizes, on light or dark. It has to be new, empty or an earlier preview.
+icons at their sizes, on light or dark. It has to be new, empty or an earlier preview. Your own files
+in a preview are left alone, but its page and its drawing list are replaced each time.
 
 `--timeout 30s` changes how long each try at a file may take, from 10 s. The exit code is 0 for a
 whole report, 1 for none, 2 for a bad command line, and 3 for a report that names files which
@@ -53,20 +54,39 @@ couldn't be read). An application is complete when all of its requests are *own*
 is ranked by how many applications an icon completes, then by how many it helps, then by name.
 
 ## What's proved, and what's tested
-Proved, for calls that return:
-- The order of an icon's drawings doesn't affect which is chosen. The choice is never for the other
-  variant, and is never resized if that icon has one that fits in the same theme.
-- An answer that's given before all the parents are read is the one that reading them would give.
-- A request isn't called missing or shortened while a parent is unread, or if a theme draws its name
-  for that variant. A parent counts as read only after a 200, and is passed over only after a 404 or
-  a 410, so never after a timeout.
-- In the themes that were read, every loop of aliases that are in effect is found, and each chain
-  that's found is a whole loop.
+The numbers are those of the rules in NOTES.md. The proofs cover calls that return. They start from
+indexes and requests that have been read, and end at the values that the report is written from.
 
-Only tested: the search order of parents, and fetching no more than needed; the rest of resolving,
-against a plain model; that the whole report is the same whatever order files arrive in; that
-drawing a listed icon completes just the applications that it names; the ranking; reading JSON;
-writing loops and everything else into the report and the page; and the preview folder, under
-crashes, failing disks and two runs at once.
+1. **The same indexes select the same icon.** Proved: the order of an index's icons, aliases and
+   drawings doesn't affect what a request gets, and an answer that's given before all the parents
+   are read is the one that reading them would give. Only tested: that the whole report and page are
+   the same in any order of those, of the applications and of their requests, and that the report is
+   the same whatever order files arrive in.
+2. **A timeout isn't a missing icon.** Proved: a request isn't called missing or shortened while a
+   parent is unread, or if a theme draws its name for that variant. A theme counts as read only
+   after a 200, and a parent is passed over only after a 404 or a 410. Only tested: that the right
+   address is asked, and that a timeout is named in the report.
+3. **Every loop is reported.** Proved: in the themes that were read, every loop of aliases that are
+   in effect is found, and each chain that's found is a whole loop. Only tested: that each is written
+   once, in full, in the report and on the page.
+4. **Drawing an icon keeps the list's promise.** Proved: if the artist adds drawings of a listed icon
+   that cover the listed sizes and scales, for just the listed variants, then each application that
+   it's said to complete is complete. That holds even if some parents were unread. Only tested: that
+   no gap or application is left off the list, whom an icon helps, the ranking, and the wording.
+5. **Parents are fetched only as needed.** Proved: a parent is fetched only while some request has
+   no answer, and fetching goes on until all have one or a parent can't be read. Parents come in the
+   order given above, none is forgotten, and none comes twice. Only tested: that those requests are
+   the applications', and that a request has no answer only when the parent could change it.
+6. **My files are safe.** Proved: nothing is saved in a folder that was found to have files and no
+   marker. Only index.html and drawing-list.txt are ever overwritten, and a file is removed only
+   after it's been read and its name found to be the hash of its contents. That relies on Stet's file
+   library, and misses an edit made between the reading and the removal. Only tested: links and
+   folders in the way, crashes, failing disks and two runs at once.
+
+It's also proved that the drawing chosen from an icon's is never for the other variant, that one
+made for the size and scale wins and then the nearest in pixels, and that a tie goes to the larger,
+then the one made for the variant, then the fixed one. The ties after that, how a name is shortened
+and which status is shown are only tested, against the plain model in src/model.tests. Reading JSON is
+only tested too.
 
 Checked at run time: it connects only to the two servers, and writes only in `--out`.
