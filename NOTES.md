@@ -46,8 +46,9 @@ SPEC.md is a short brief, so these were decided here.
   file names.
 - Shortening treats "-symbolic" like any other word. Names are case-sensitive.
 - A JSON file is unreadable as a whole if it repeats a key, has an empty name or a control character
-  in one, has a size or a scale outside 1 to 65,535, or names a path that leaves its folder. Unknown
-  fields are ignored. Any file over 16 MiB is unreadable, which is the HTTP client's limit.
+  in one, has a size or a scale outside 1 to 65,535, or names a path that leaves its folder. That
+  includes a part that some servers would read as . or .., such as `..;` or `%2e`.
+  Unknown fields are ignored. Any file over 16 MiB is unreadable, which is the HTTP client's limit.
 - A file is tried up to three times, and redirects are followed only below the server's URL. Icon
   lists and pictures are asked for in batches of 32, and a batch with no answer at all ends that.
 - A picture that can't be read makes the report incomplete, but doesn't change what's selected.

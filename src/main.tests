@@ -132,6 +132,14 @@ test "there's no report without the theme or the list of applications" {
   })
 }
 
+test "an index with a picture that can't be asked for is unreadable" {
+  with_servers(command => {
+    Peers.files["themes/base/index.json"] = base_index.replace("as.svg", ".;")
+    run = run_command(command)
+    expect run.exit_code == 3 and run.stdout.contains("can't read the theme base: it's malformed")
+  })
+}
+
 test "a bad command line is refused" {
   with_servers(command => {
     expect run_command("--help").stdout.contains("usage")
