@@ -86,6 +86,7 @@ spec fn next_parent(themes: [Theme], visited: Set<Id>) -> Id? {
 
 // Whether `waiting` gives the search order, now and after any more themes have been visited.
 spec fn is_in_order(waiting: [Id], themes: [Theme], visited: Set<Id>) -> Bool {
+  opaque
   every later: Set<Id> {
     if every id in visited { later.has(id) } {
       waiting.last_where(id => not later.has(id)) == next_parent(themes, later)
@@ -108,6 +109,8 @@ pub fn Lineage.next(self) -> Id? {
 }
 
 pub fn Lineage.is_complete(self) -> Bool {
+  claim result == (@next() is none)
+
   // No parent is forgotten.
   claim if result {
     every theme in @themes {
@@ -129,9 +132,13 @@ pub fn Lineage.add(edit self, take index: Index) {
   claim identical(@themes[@themes.size - 1].index, old index) and @absent == old @absent
 
   id = visit_next(edit @waiting, edit @visited)
+  proof visited_can_go(old @waiting, @waiting, @themes, old @visited, @visited)
+  proof parents_go_first(@waiting, @themes, @visited, Theme { id, index })
   @waiting.append(index.parents.reversed())
   @themes.push(Theme { id, index })
+  spec stacked = @waiting
   drop_visited(edit @waiting, @visited)
+  proof visited_can_go(stacked, @waiting, @themes, @visited, @visited)
 }
 
 // Goes on without the theme that `next` names. This is only for one that's known not to exist.
@@ -142,8 +149,11 @@ pub fn Lineage.skip_absent(edit self) {
   claim (old self).next() is some(skipped) and @absent == old @absent + [skipped]
 
   id = visit_next(edit @waiting, edit @visited)
+  proof visited_can_go(old @waiting, @waiting, @themes, old @visited, @visited)
   @absent.push(id)
+  spec stacked = @waiting
   drop_visited(edit @waiting, @visited)
+  proof visited_can_go(stacked, @waiting, @themes, @visited, @visited)
 }
 
 fn visit_next(edit waiting: List<Id>, edit visited: Set<Id>) -> Id {
@@ -158,4 +168,28 @@ fn drop_visited(edit waiting: List<Id>, visited: Set<Id>) {
   claim if waiting.last() is some(id) { not visited.has(id) }
 
   while waiting.last() is some(id) and visited.has(id) { _ = waiting.pop() }
+}
+
+// The order is kept when more themes are visited, and visited ones are taken off the stack.
+proof fn visited_can_go(stack: [Id], rest: [Id], themes: [Theme], visited: Set<Id>, more: Set<Id>) {
+  require is_in_order(stack, themes, visited) or (themes.size == 0 and rest.size == 0)
+  require rest.size <= stack.size and rest == stack[..rest.size]
+  require every i in rest.size..stack.size { more.has(stack[i]) }
+  require every id in visited { more.has(id) }
+
+  claim is_in_order(rest, themes, more)
+}
+
+proof fn parents_go_first(waiting: [Id], themes: [Theme], visited: Set<Id>, theme: Theme) {
+  require is_in_order(waiting, themes, visited)
+
+  claim is_in_order(waiting + theme.index.parents.reversed(), themes + [theme], visited)
+
+  prove every later: Set<Id> {
+    (waiting + theme.index.parents.reversed()).last_where(id => not later.has(id))
+      == (theme.index.parents.first_where(id => not later.has(id))
+        else waiting.last_where(id => not later.has(id)))
+  }
+
+  prove (themes + [theme])[..themes.size] == themes
 }
