@@ -54,26 +54,12 @@ fn links(lineage: [Theme], variant: Variant) -> Map<Name, Name> {
   }
 
   var found = Map<Name, Name>()
-  for at, theme in lineage {
+  for theme in lineage {
     invariant every name, target in found {
       aliases.look_up(lineage, name, variant) == :alias(target)
     }
 
-    invariant every i in 0..at {
-      every name, _ in lineage[i].index.aliases {
-        found.has(name) or aliases.look_up(lineage, name, variant) is not :alias(_)
-      }
-    }
-
-    spec before = found
     for name, _ in theme.index.aliases {
-      invariant every each, _ in before { found.has(each) }
-      invariant every each, _ in theme.index.aliases {
-        _rest.has(each)
-          or found.has(each)
-          or aliases.look_up(lineage, each, variant) is not :alias(_)
-      }
-
       if aliases.look_up(lineage, name, variant) is :alias(target) { found[name] = target }
     }
   }

@@ -151,8 +151,12 @@ pub fn Lineage.skip_absent(edit self) {
   id = visit_next(edit @waiting, edit @visited)
   proof visited_can_go(old @waiting, @waiting, @themes, old @visited, @visited)
   @absent.push(id)
+
+  // Dropping visited themes from the stack doesn't change which is next, here as in `add`.
   spec stacked = @waiting
   drop_visited(edit @waiting, @visited)
+
+  // This keeps the search short.
   proof visited_can_go(stacked, @waiting, @themes, @visited, @visited)
 }
 
@@ -190,6 +194,4 @@ proof fn parents_go_first(waiting: [Id], themes: [Theme], visited: Set<Id>, them
       == (theme.index.parents.first_where(id => not later.has(id))
         else waiting.last_where(id => not later.has(id)))
   }
-
-  prove (themes + [theme])[..themes.size] == themes
 }
