@@ -243,6 +243,24 @@ test "a picture that doesn't come is reported, and doesn't change what's selecte
   })
 }
 
+test "a server that's too busy to send pictures isn't asked for every one" {
+  with_servers(command => {
+    numbers = List.filled_by(100, n => Int(n))
+    requests = numbers.map(n => "\{\"name\": \"i{n}\", \"size\": 16}")
+    icons = numbers.map(n => "\"i{n}\": [\{\"file\": \"16/{n}.svg\", \"size\": 16}]")
+    Peers.files["apps/index.json"] = `{"applications": ["clock"]}`
+    Peers.files["apps/clock/icons.json"] = "\{\"icons\": [{requests.join(", ")}]}"
+    Peers.files["themes/art/index.json"] = "\{\"icons\": \{{icons.join(", ")}}}"
+    busy = Behavior { path: "/art/16", response: :status(503), headers: [("retry-after", "5")] }
+    set_peer_behavior("themes", busy)
+
+    run = run_command(command)
+    expect run.exit_code == 3 and run.stdout.starts_with("art completes 1 of 1 application.")
+    expect run.stdout.count("the server responded with status 503") == 32
+    expect run.stdout.count("the server had stopped answering") == 68
+  })
+}
+
 test "two runs into one folder act as if one came after the other" {
   with_servers(command => check_concurrent(command, command.replace("art ", "spare ")))
 }
