@@ -35,3 +35,23 @@ test "results keep their order, and it gives up only after a silent batch" {
   expect cut_short.size == 100 and cut_short[63] == :unanswered("timed out")
   expect cut_short[99] == :unanswered("the server had stopped answering")
 }
+
+test "whatever error a server keeps sending, a thousand files take under two minutes" {
+  status = each(400..600)
+  reply = web.reply(u16(status), headers: [("retry-after", "5")])
+  var http = web.FakeHttp { by_url: Map.of_pairs([("https://themes.example/a", reply)]) }
+  server = Server("https://themes.example", 1s)
+
+  start = Clock.monotonic()
+  results = with Http = edit http { each_of([0; 1000], _ => server.bytes("/a")) }
+  expect Clock.monotonic() - start < 2m
+  expect results.size == 1000 and not results.any(one => one is :got(_))
+}
+
+test "files that are refused one by one never keep the rest from being asked for" {
+  replies = List.filled(99, web.reply(each(401, 403, 404, 410, 500))) + [web.reply(200, "ok")]
+  var http = web.FakeHttp { replies }
+  server = Server("https://themes.example", 1s)
+  results = with Http = edit http { each_of([0; 100], _ => server.bytes("/a")) }
+  expect results.count(one => one is :got(_)) == 1
+}
