@@ -51,6 +51,7 @@ SPEC.md is a short brief, so these were decided here.
   Unknown fields are ignored. Any file over 16 MiB is unreadable, which is the HTTP client's limit.
 - A file is tried up to three times, and redirects are followed only below the server's URL. Icon
   lists and pictures are asked for in batches of 32, and a batch with no answer at all ends that.
+  A 429, 502, 503, 504 or 507 counts as no answer.
 - A picture that can't be read makes the report incomplete, but doesn't change what's selected.
 - A preview is marked by its .icon-coverage file. Each run, even an incomplete one, replaces its
   index.html, its drawing-list.txt and the pictures that the program saved, and leaves other files.

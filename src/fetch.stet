@@ -8,6 +8,10 @@ const max_redirects = 5
 const max_calls_at_once = 8
 const batch_size = 32
 
+// These say that the server can't answer just now, whatever the file. The client waits and tries
+// again, so each costs time as a timeout does.
+const busy_statuses: List<u16> = [429, 502, 503, 504, 507]
+
 // Only `absent` says that the file doesn't exist. The two that follow it hold their cause.
 pub type Fetched<T> = got(T) | absent | unusable(Text) | unanswered(Text)
 
@@ -15,7 +19,8 @@ pub type Server { api: web.Client }
 
 // The timeout is for each attempt.
 pub fn Server.new(url: Url, timeout: Duration) -> Server {
-  Server { api: web.Client { site: web.site(url), timeout, retry: web.Retry { max_attempts } } }
+  retry = web.Retry { max_attempts, statuses: busy_statuses }
+  Server { api: web.Client { site: web.site(url), timeout, retry } }
 }
 
 pub fn Server.bytes(self, path: Url) -> Fetched<List<u8>> {
@@ -26,7 +31,10 @@ pub fn Server.bytes(self, path: Url) -> Fetched<List<u8>> {
     :response(response) => match response.status {
       200 => :got(take response.body)
       404 | 410 => :absent
-      else => :unusable("the server responded with status {response.status}")
+      status => {
+        cause = "the server responded with status {status}"
+        if busy_statuses.has(status) { :unanswered(cause) } else { :unusable(cause) }
+      }
     }
     :too_large(_, _) => :unusable("it's too large")
     other => :unanswered(other.describe())

@@ -7,7 +7,8 @@ test "a whole file is read" { expect fetch_numbers(web.reply(200, "[1]")) == :go
 
 test "only a 404 or a 410 shows that a file doesn't exist" {
   expect fetch_numbers(web.reply(each(404, 410))) == :absent
-  expect fetch_numbers(web.reply(each(204, 206, 403, 408, 429, 500, 504), "[]")) is :unusable(_)
+  expect fetch_numbers(web.reply(each(204, 206, 403, 408, 500), "[]")) is :unusable(_)
+  expect fetch_numbers(web.reply(each(429, 502, 503, 504, 507), "[]")) is :unanswered(_)
   expect fetch_numbers(web.reply(200, each("", "[1", "<html>"))) is :unusable(_)
   expect fetch_numbers(:timed_out) is :unanswered(_)
 }
