@@ -59,6 +59,15 @@ test "a picture that's no longer shown is removed, and one that still is isn't s
   expect Fs.files["out/{picture_path("new")}"] == "new".bytes
 }
 
+test "whoever may read my other new files may read the whole preview" {
+  Fs.default_umask = each(0o022, 0o002, 0o077)
+  save_showing(["new"])
+
+  out = io.Folder.open_to_read("out")
+  name = each<Text>("index.html", "drawing-list.txt", picture_path("new"))
+  expect file_details.metadata_in(out, name)?.mode == 0o666 & ~Fs.default_umask
+}
+
 test "whatever has a name that the preview doesn't need is left alone, even a picture's" {
   save_showing(["old"])
   thumbnail = "pictures/d41d8cd98f00b204e9800998ecf8427e.png"
