@@ -6,6 +6,9 @@ import ./pictures
 // This file marks a folder as a preview, and runs take turns by locking it.
 const marker = ".icon-coverage"
 
+// The umask decides who may read a picture, as it does for the page. A batch's default is private.
+const picture_mode = 0o666
+
 pub data NotAPreview {}
 
 // Something other than a picture that's needed, such as an edited copy, has that picture's name.
@@ -72,7 +75,7 @@ fn save_pictures(folder: io.Folder, contents: Map<Text, List<u8>>) {
   file_changes.save_many(batch => {
     for name, bytes in contents {
       if not folder.exists(name) {
-        options = file_changes.SaveOptions { overwrite: :nothing }
+        options = file_changes.SaveOptions { mode: picture_mode, overwrite: :nothing }
         batch.stage(folder, name, options, add => add(bytes))
       } else if not is_saved_picture(folder, name) {
         fail InTheWay { path: folder.name_of(name) }
