@@ -243,6 +243,15 @@ test "a picture that doesn't come is reported, and doesn't change what's selecte
   })
 }
 
+test "a web page that's sent in place of a picture is reported, and isn't saved" {
+  with_servers(command => {
+    Peers.files["themes/base/as.svg"] = "<!doctype html><title>Sign in</title>"
+    run = run_command(command)
+    expect run.exit_code == 3 and run.stdout.contains("can't read the picture base/as.svg: ")
+    expect shown_pictures() == first_pictures[..1]
+  })
+}
+
 test "a server that's too busy to send pictures isn't asked for every one" {
   with_servers(command => {
     numbers = List.filled_by(100, n => Int(n))
