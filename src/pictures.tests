@@ -1,3 +1,8 @@
+import ./coverage { Application }
+import ./drawings { Drawing, Form }
+import ./resolve { Request }
+import ./themes { Index }
+
 test "a picture is named by its contents, and keeps an extension that browsers know" {
   expect file_name("16/a.b.SVG", "abc") == "ba7816bf8f01cfea414140de5dae2223.svg"
   expect file_name(FilePath(each("a", "a.html", "a.svg/b")), "abc")
@@ -8,4 +13,68 @@ test "a picture is named by its contents, and keeps an extension that browsers k
 test "any file that an index can name can be asked for and saved" (id: Id, file: FilePath) {
   expect web.object_path("/{id}/", file) is not none
   expect is_file_name(file_name(file, id))
+}
+
+// Downloads the one picture of a theme, which its index calls `file`.
+fn download_one(file: FilePath, body: [u8]) -> Pictures {
+  var lineage = Lineage("art")
+  lineage.add(Index { icons: Map.of_pairs([("a", [Drawing { file, size: 16 }])]) })
+  request = Request { name: "a", form: Form { size: 16, scale: 1, variant: :light } }
+  apps: List<coverage.Coverage> = [
+    coverage.of(Application { id: "app", requests: [request] }, lineage),
+  ]
+  found = Survey { theme: "art", lineage, apps, suggestions: [], loops: [], problems: [] }
+
+  var http = web.FakeHttp { replies: [:response(web.Response { status: 200, body })] }
+  with Http = edit http { download(Server("https://themes.example", 1s), found) }
+}
+
+fn hex(digits: Str) -> List<u8> { codec.from_hex(digits) else panic("they're hex digits") }
+
+const svg = `<svg xmlns="http://www.w3.org/2000/svg"/>`
+const files: List<FilePath> = ["a.svg", "a.png", "a.svgz", "a.xpm", "a"]
+
+// The start of a picture, and the extension under which a browser shows it.
+const pictures: List<(List<u8>, Text)> = [
+  (concat([svg]), "svg"),
+  (concat(["\u{feff}\n<?xml version='1.0'?>\n<!-- Drawn by Zoë -->\n", svg]), "svg"),
+  (
+    concat([`<!DOCTYPE svg [<!ENTITY ns "http://www.w3.org/2000/svg">]><svg xmlns="&ns;"/>`]),
+    "svg",
+  ),
+  (concat([`<ns0:svg xmlns:ns0="http://www.w3.org/2000/svg"><html/></ns0:svg>`]), "svg"),
+  (hex("fffe") + svg.bytes.flat_map(byte => concat([[byte, 0]])), "svg"),  // in UTF-16
+  (hex("89504e470d0a1a0a0000000d49484452"), "png"),
+  (hex("ffd8ffe000104a464946"), "jpg"),
+  (concat(["GIF87a"]), "gif"),
+  (concat(["GIF89a"]), "gif"),
+  (hex("524946461a000000574542505650384c"), "webp"),
+  (hex("000000206674797061766966"), "image"),  // AVIF
+  (hex("424d3a000000"), "image"),              // BMP
+  (hex("0000010001001010"), "image"),          // ICO
+]
+
+const other_bodies: List<List<u8>> = [
+  [],
+  concat(["Not found"]),
+  concat([`{"error": "`, svg, `"}`]),
+  concat(["<Error><Code>NoSuchKey</Code></Error>"]),
+  concat(["<!DOCTYPE html><title>Sign in</title>", svg]),
+  concat(["<!-- front page -->\n<HTML><body>", svg]),
+  concat(["/* XPM */"]),
+  hex("1f8b0800000000000003"),      // gzip
+  hex("524946461a00000057415645"),  // a sound
+]
+
+test "a picture is saved so that a browser shows it, whatever the index calls it" {
+  (body, extension) = each(pictures)
+  saved = download_one(each(files), body)
+  name = "{hash_of(body)}.{extension}"
+  expect saved.problems.is_empty() and saved.file_names.values() == [name]
+  expect saved.contents.get(name) == body and is_file_name(name)
+}
+
+test "whatever a browser wouldn't show is reported, and isn't saved" {
+  saved = download_one(each(files), each(other_bodies))
+  expect saved.problems.size == 1 and saved.file_names.is_empty() and saved.contents.is_empty()
 }
