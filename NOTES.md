@@ -52,7 +52,8 @@ SPEC.md is a short brief, so these were decided here.
 - A file is tried up to three times, and redirects are followed only below the server's URL. Icon
   lists and pictures are asked for in batches of 32, and a batch with no answer at all ends that.
   A 429, 502, 503, 504 or 507 counts as no answer.
-- A picture that can't be read makes the report incomplete, but doesn't change what's selected.
+- A picture that can't be read makes the report incomplete, but doesn't change what's selected. So
+  does one whose contents aren't SVG, PNG, JPEG, GIF, WebP, AVIF, BMP or ICO, whatever its name.
 - A preview is marked by its .icon-coverage file. Each run, even an incomplete one, replaces its
   index.html, its drawing-list.txt and the pictures that the program saved, and leaves other files.
   A file counts as such a picture only while its name is the hash of its contents. Links are never

@@ -38,6 +38,15 @@ pub fn lineage_of(all: [Theme], read_count: Int = Int.max_value()) -> Lineage {
   lineage
 }
 
+const svg_start = `<svg xmlns="http://www.w3.org/2000/svg">`
+
+// Makes a picture that holds a label, such as its path on the server.
+pub fn picture(label: Str) -> Text { "{svg_start}{label}</svg>" }
+
+pub fn label_of(contents: Str) -> Text? {
+  Text(try (try contents.strip_prefix(svg_start)).strip_suffix("</svg>"))
+}
+
 // A small world for generated tests, in which names often meet and shorten to each other.
 pub table Word | text: Str {
   a            | "a"

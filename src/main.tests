@@ -3,12 +3,13 @@ import server/scenarios {
   Behavior, CommandResult, FakeResponse, PeerRequest, Peers, checkpoint, peer_address, run_command,
   set_peer, set_peer_behavior, check_concurrent, read_file, write_file,
 }
+import ./helpers
 
 with scenarios
 
 // ## The fake servers
 
-// Each key is a server's name and then a path. A picture's contents are its own path.
+// Each key is a server's name and then a path. A picture is labeled with its own path.
 shared type Servers { files: Map<Text, Text>, delays_ms: Map<Text, Int> = Map() }
 
 Servers is Peers {
@@ -16,7 +17,8 @@ Servers is Peers {
     path = "{request.peer}/{request.route[1..].join("/")}"
     delay_ms = @delays_ms.get(path) else 0
     if @files.get(path) is some(body) { return FakeResponse { body, delay_ms } }
-    if path.ends_with(".svg") { FakeResponse { body: path } } else { FakeResponse { status: 404 } }
+    if not path.ends_with(".svg") { return FakeResponse { status: 404 } }
+    FakeResponse { body: helpers.picture(path) }
   }
 }
 
@@ -157,8 +159,10 @@ fn shown_files() -> List<Text> {
   Set.of(html.split_text("src='").list()[1..].map(rest => "out/{rest.cut('\'').0}")).keys()
 }
 
-// A picture's contents are its path on the server.
-fn shown_pictures() -> List<Text> { shown_files().map(file => read_file(file) else "lost") }
+// Returns each picture's path on the server.
+fn shown_pictures() -> List<Text> {
+  shown_files().map(file => helpers.label_of(read_file(file) else "") else "lost")
+}
 
 const first_pictures: List<Text> = ["themes/art/16/save.svg", "themes/base/as.svg"]
 const redrawn_pictures: List<Text> = ["themes/art/16/save.svg", "themes/art/new.svg"]

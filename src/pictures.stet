@@ -3,6 +3,7 @@ import codec
 import sha256
 import web
 import ./fetch { Server, Unavailable }
+import ./formats { Format }
 import ./names { FilePath, Id }
 import ./resolve { Pick }
 import ./survey { Survey }
@@ -10,7 +11,7 @@ import ./themes { Lineage }
 
 const hash_digits = 32
 
-// A browser goes by the extension of a local file. One that isn't listed is saved as "image".
+// Each format's extension, and "jpeg", which an earlier preview may have.
 const extensions: List<Text> = ["svg", "png", "webp", "gif", "jpg", "jpeg", "image"]
 
 // Where a picture is on the theme server.
@@ -38,17 +39,24 @@ pub fn download(server: Server, found: Survey) -> Pictures {
   var pictures = Pictures {}
   for at, one in take fetched {
     source = sources[at]
-    bytes = one.value() catch Unavailable { cause } {
+    (format, bytes) = picture_in(one) catch Unavailable { cause } {
       pictures.problems.push("can't read the picture {source.theme}/{source.file}: {cause}")
       continue
     }
 
-    name = file_name(source.file, bytes)
+    name = file_name(format, bytes)
     pictures.file_names[source] = name
     pictures.contents[name] = bytes
   }
 
   pictures
+}
+
+fn picture_in(take fetched: fetch.Fetched<List<u8>>) -> (Format, List<u8>) {
+  bytes = fetched.value()
+  format = formats.of(bytes)
+    else fail Unavailable { cause: "it isn't a picture that browsers show" }
+  (format, bytes)
 }
 
 fn selected(found: Survey) -> List<Source> {
@@ -62,18 +70,14 @@ fn selected(found: Survey) -> List<Source> {
   sources.keys()
 }
 
-pub fn file_name(file: FilePath, bytes: [u8]) -> Text {
-  given = (file.cut_last('.').1 else "").lower_ascii()
-  extension = if extensions.has(given) { given } else { "image" }
-  "{hash_of(bytes)}.{extension}"
-}
+pub fn file_name(format: Format, bytes: [u8]) -> Text { "{hash_of(bytes)}.{format.extension}" }
 
 fn hash_of(bytes: [u8]) -> Text { codec.hex(sha256.sha256(bytes)).first_bytes(hash_digits) }
 
 // Whether a picture's name has the hash of these contents.
 pub fn is_named_for(name: Str, bytes: [u8]) -> Bool { name.cut('.').0 == hash_of(bytes) }
 
-// Whether `download` could have given a picture this name.
+// Whether a run could have given a picture this name.
 pub fn is_file_name(name: Str) -> Bool {
   (hash, some(extension)) = name.cut('.') else return false
   hash.size == hash_digits

@@ -3,16 +3,16 @@ import ./drawings { Drawing, Form }
 import ./resolve { Request }
 import ./themes { Index }
 
-test "a picture is named by its contents, and keeps an extension that browsers know" {
-  expect file_name("16/a.b.SVG", "abc") == "ba7816bf8f01cfea414140de5dae2223.svg"
-  expect file_name(FilePath(each("a", "a.html", "a.svg/b")), "abc")
-    == "ba7816bf8f01cfea414140de5dae2223.image"
+test "a picture is named by its contents, and a later run knows the name" {
+  expect file_name(:svg, "abc") == "ba7816bf8f01cfea414140de5dae2223.svg"
+  expect is_file_name(file_name(each(Format.all), "abc"))
+  expect is_file_name("ba7816bf8f01cfea414140de5dae2223.jpeg")
   expect not is_file_name(each("sketch.svg", "ba7816bf8f01cfea414140de5dae2223.svg.bak", ""))
 }
 
 test "any file that an index can name can be asked for and saved" (id: Id, file: FilePath) {
   expect web.object_path("/{id}/", file) is not none
-  expect is_file_name(file_name(file, id))
+  expect download_one(file, svg).contents.keys() == [file_name(:svg, svg)]
 }
 
 // Downloads the one picture of a theme, which its index calls `file`.

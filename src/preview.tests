@@ -5,11 +5,11 @@ with Fs, Disk, FileInfo, FileControl = FakeDisk.new()
 
 // Saves a preview in "out", with a picture that holds each of the texts.
 fn save_showing(texts: [Str]) {
-  contents = Map.of(texts, text => (pictures.file_name("a.svg", text), copy text.bytes))
+  contents = Map.of(texts, text => (pictures.file_name(:svg, text), copy text.bytes))
   save("out", contents, "page", "list")
 }
 
-fn picture_path(text: Str) -> Text { "pictures/{pictures.file_name("a.svg", text)}" }
+fn picture_path(text: Str) -> Text { "pictures/{pictures.file_name(:svg, text)}" }
 
 // What the artist might put in a preview. The links lead to her own work, outside it.
 type Planted = file | empty_folder | folder | link | folder_link | broken_link | hard_link

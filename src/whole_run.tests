@@ -6,6 +6,7 @@ import web
 import ./coverage { Coverage }
 import ./drawings { Drawing, Variant }
 import ./fetch { Server }
+import ./helpers
 import ./model
 import ./names { Name }
 import ./page
@@ -39,7 +40,7 @@ fn run(world: World) -> Run {
   Run { asked, text: report.text(found), html: page.render(found, shown).text(), found }
 }
 
-// A picture's contents are its path on the server.
+// A picture is labeled with its path on the server.
 fn replies_of(world: World) -> Map<Text, web.SendResult> {
   var replies = Map<Text, web.SendResult>()
   ids = json.encode(world.apps.map(app => app.id))
@@ -59,7 +60,7 @@ fn replies_of(world: World) -> Map<Text, web.SendResult> {
     replies["https://themes.example/{theme.id}/index.json"] = reply
     for drawing in theme.index.icons.values().flat_map(drawn => drawn) {
       path = "{theme.id}/{drawing.file}"
-      replies["https://themes.example/{path}"] = web.reply(200, path)
+      replies["https://themes.example/{path}"] = web.reply(200, helpers.picture(path))
     }
   }
 
@@ -112,7 +113,7 @@ test "each request gets the model's answer, and the page shows that picture" (se
         expect tile.contains("<em>{model.status_of(outcome, answer.request.form).label}</em>")
         if outcome is :found(pick) {
           path = "{expected.known[pick.theme].id}/{pick.drawing.file}"
-          expect tile.contains("src='pictures/{pictures.file_name(pick.drawing.file, path)}'")
+          expect tile.contains("src='pictures/{pictures.file_name(:svg, helpers.picture(path))}'")
         }
       }
     }

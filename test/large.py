@@ -48,7 +48,8 @@ class Handler(BaseHTTPRequestHandler):
         if self.path in hanging:
             time.sleep(30)
             return
-        body = json.dumps(files.get(self.path, self.path)).encode()
+        picture = f'<svg xmlns="http://www.w3.org/2000/svg">{self.path}</svg>'
+        body = (json.dumps(files[self.path]) if self.path in files else picture).encode()
         self.send_response(200)
         self.send_header("Content-Length", str(len(body)))
         self.end_headers()
