@@ -92,6 +92,7 @@ fn read_next(server: Server, lineage: Lineage) -> fetch.Fetched<Index> {
 fn read_own_theme(server: Server, theme: Id) -> Lineage {
   claim read_next.calls.size <= 1
   claim before Lineage.add(_, _) { last web.Client.send returned sent and fetch.has_file(sent) }
+  claim before Lineage.add(_, index) { last read_next returned fetched and fetched == :got(index) }
 
   var lineage = Lineage(theme)
   index = read_next(server, lineage).value() catch Unavailable { cause } {
@@ -112,6 +113,7 @@ fn read_parents(server: Server, edit lineage: Lineage, take requests: List<Reque
 
   // Nor does a stand-in, such as an empty index, take the place of one that didn't come.
   claim before Lineage.add(_, _) { last web.Client.send returned sent and fetch.has_file(sent) }
+  claim before Lineage.add(_, index) { last read_next returned fetched and fetched == :got(index) }
 
   // A parent is fetched only while some request has no answer.
   claim before read_next(_, known) {
@@ -125,6 +127,11 @@ fn read_parents(server: Server, edit lineage: Lineage, take requests: List<Reque
     every request in old requests {
       if resolve.resolve(lineage, request) returns outcome { outcome is not :unknown }
     }
+  }
+
+  // It gives up only at a parent that couldn't be read.
+  claim if fails {
+    last read_next returned fetched and fetched is :unusable(_) | :unanswered(_)
   }
 
   var open = take requests
