@@ -17,9 +17,20 @@ SPEC.md is a short brief, so these were decided here.
   the applications that it would complete by itself.
 - **Does rule 4 cover a drawing for both variants, if the list asks for one?** No. If that name is an
   alias in the other variant, such a drawing overrides the alias, and may be the wrong size there.
+  The list also counts the two variants' gaps as two icons, even if drawing that name would close
+  both. It could instead warn of such a name, or list its other variant too.
 - **Is a picture that I edited inside a preview my own file?** Yes. It's never removed, and a run
   that needs its name saves no page and asks me to move it. The page and drawing-list.txt are always
-  the program's, so edits to those are lost.
+  the program's, so edits to those are lost, with no warning. They could instead be protected as the
+  pictures are, by a hash in the marker.
+- **Is an alias's target shortened?** No, only the requested name is. If inbox is an alias of
+  folder-inbox, and only folder is drawn, then inbox is missing.
+- **Should a picture that a browser can't show make the report incomplete?** Yes, even a sound XPM or
+  compressed SVG, so a theme that needs one always exits with 3. They could be converted instead.
+- **Is a picture trusted if its server gives no length?** Yes, so one that's cut short is saved with
+  no warning. Refusing them would leave such a server's themes with no pictures at all.
+- **Should one bad entry make a whole index unreadable?** Yes, since skipping it could change what's
+  selected. The report says what's wrong, but not which icon has the fault.
 
 ## Rules that must always hold
 1. The same indexes always select the same icon, whatever order they arrive in.
@@ -31,8 +42,8 @@ SPEC.md is a short brief, so these were decided here.
 
 ## Other rules
 - Loops are reported for every theme that was fetched, even if no request runs into them. A parent
-  that wasn't needed isn't checked. Aliases that a nearer drawing or alias overrides for both
-  variants don't make a loop. A loop doesn't change the exit code.
+  that wasn't needed isn't checked. A loop counts only if all of its aliases are in effect for one
+  variant, with no nearer drawing or alias to override them. It doesn't change the exit code.
 - A parent that the server says doesn't exist is named in the report, which still counts as whole.
   No theme, such as hicolor, is a parent unless an index lists it.
 - The search stops at the first parent that can't be read. Unknown requests stay off the drawing
@@ -56,5 +67,6 @@ SPEC.md is a short brief, so these were decided here.
   does one whose contents aren't SVG, PNG, JPEG, GIF, WebP, AVIF, BMP or ICO, whatever its name.
 - A preview is marked by its .icon-coverage file. Each run, even an incomplete one, replaces its
   index.html, its drawing-list.txt and the pictures that the program saved, and leaves other files.
-  A file counts as such a picture only while its name is the hash of its contents. Links are never
-  followed, and a link or a folder where the preview needs a file stops the run with exit code 1.
+  A file counts as such a picture only while its name is the hash of its contents. Links inside it are
+  never followed, and a link or a folder where it needs a file stops the run with exit code 1.
+- The preview's new files get the permissions that the umask allows, and old ones keep theirs.

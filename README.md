@@ -32,7 +32,7 @@ couldn't be read.
 | `--apps` | /index.json | `{"applications": ["editor"]}` |
 | | /APP/icons.json | `{"icons": [{"name": "folder", "size": 24, "scale": 2, "variant": "dark"}]}` |
 | `--themes` | /THEME/index.json | `{"parents": ["classic"], "icons": {"folder": [DRAWING]}, "aliases": {"directory": "folder"}}` |
-| | /THEME/FILE | a picture |
+| | /THEME/FILE | a picture, in a format that browsers show |
 
 A DRAWING is `{"file": "24/folder.svg", "size": 24, "scale": 2, "variant": "dark"}`. With a
 `max_size` it's scalable, and covers `size` to `max_size` at every scale. `scale` is 1 if it's left
@@ -64,8 +64,8 @@ indexes and requests that have been read, and end at the values that the report 
    the same whatever order files arrive in.
 2. **A timeout isn't a missing icon.** Proved: a request isn't called missing or shortened while a
    parent is unread, or if a theme draws its name for that variant. A theme counts as read only
-   after a 200, and a parent is passed over only after a 404 or a 410. Only tested: that the right
-   address is asked, and that a timeout is named in the report.
+   after a 200, its index is used as it was read, and a parent is passed over only after a 404 or
+   a 410. Only tested: that the right address is asked, and that a timeout is named in the report.
 3. **Every loop is reported.** Proved: in the themes that were read, every loop of aliases that are
    in effect is found, and each chain that's found is a whole loop. Only tested: that each is written
    once, in full, in the report and on the page.
@@ -79,14 +79,15 @@ indexes and requests that have been read, and end at the values that the report 
    the applications', and that a request has no answer only when the parent could change it.
 6. **My files are safe.** Proved: nothing is saved in a folder that was found to have files and no
    marker. Only index.html and drawing-list.txt are ever overwritten, and a file is removed only
-   after it's been read and its name found to be the hash of its contents. That relies on Stet's file
-   library, and misses an edit made between the reading and the removal. Only tested: links and
-   folders in the way, crashes, failing disks and two runs at once.
+   after it's been read and has passed the check for a picture that a run saved. That relies on
+   Stet's file library, and misses an edit made between the reading and the removal. Only tested: the
+   check itself, which compares the file's name with the hash of its contents; links and folders in
+   the way, crashes, failing disks and two runs at once.
 
 It's also proved that the drawing chosen from an icon's is never for the other variant, that one
 made for the size and scale wins and then the nearest in pixels, and that a tie goes to the larger,
 then the one made for the variant, then the fixed one. The ties after that, how a name is shortened
-and which status is shown are only tested, against the plain model in src/model.tests. Reading JSON is
-only tested too.
+and which status is shown are only tested, against the plain model in src/model.tests. So are reading
+JSON, telling a picture's format, and giving up on a server that has stopped answering.
 
 Checked at run time: it connects only to the two servers, and writes only in `--out`.
