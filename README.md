@@ -87,7 +87,7 @@ indexes and requests that have been read, and end at the values that the report 
 It's also proved that the drawing chosen from an icon's is never for the other variant, that one
 made for the size and scale wins and then the nearest in pixels, and that a tie goes to the larger,
 then the one made for the variant, then the fixed one. The ties after that, how a name is shortened
-and which status is shown are only tested, against the plain model in src/model.tests. So are reading
-JSON, telling a picture's format, and giving up on a server that has stopped answering.
+and which status is shown are only tested, against the plain model in src/model.tests. Reading JSON,
+telling a picture's format and giving up on a server that has stopped answering are only tested too.
 
 Checked at run time: it connects only to the two servers, and writes only in `--out`.
