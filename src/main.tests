@@ -151,6 +151,71 @@ test "a bad command line is refused" {
   })
 }
 
+// ## The drawing list's warning
+
+// Leaves the first server with one application, which requests these icons.
+fn serve_only(app: Str, requests: [Str]) {
+  Peers.files["apps/index.json"] = "\{\"applications\": [\"{app}\"]}"
+  Peers.files["apps/{app}/icons.json"] = "\{\"icons\": [{requests.join(", ")}]}"
+}
+
+fn drawing_list_in(run: CommandResult) -> Text {
+  Text(run.stdout.cut_text("Drawing list:\n").1 else "")
+}
+
+const inbox_index = `
+  {"aliases": {"inbox": "folder"},
+   "icons": {"folder": [{"file": "folder.svg", "size": 24}],
+             "inbox": [{"file": "inbox.svg", "size": 16, "variant": "light"}]}}
+  `
+
+const light_inbox = `{"name": "inbox", "size": 32}`
+const inbox_line = "       draw at 32 light (light only: in dark it's an alias of folder)\n"
+
+test "the list warns me when a drawing with no variant would override an alias" {
+  with_servers(command => {
+    Peers.files["themes/art/index.json"] = inbox_index
+    serve_only("mail", [light_inbox, `{"name": "inbox", "size": 24, "variant": "dark"}`])
+    run = run_command(command)
+    expect run.exit_code == 0
+    expect drawing_list_in(run) == "  1. inbox: completes mail\n{inbox_line}"
+
+    drawn = `"inbox": [{"file": "new.svg", "size": 32, "variant": "light"}, `
+    Peers.files["themes/art/index.json"] = inbox_index.replace(`"inbox": [`, drawn)
+    expect run_command(command).stdout.starts_with("art completes 1 of 1 application.")
+  })
+}
+
+test "an icon that only helps gets the warning too, and its alias's target is counted apart" {
+  with_servers(command => {
+    Peers.files["themes/art/index.json"] = inbox_index
+    serve_only("mail", [light_inbox, `{"name": "inbox", "size": 32, "variant": "dark"}`])
+    expect drawing_list_in(run_command(command))
+      == "  1. folder: helps mail\n       draw at 32 dark\n  2. inbox: helps mail\n{inbox_line}"
+  })
+}
+
+test "a parent's alias gets a warning while it's in effect, and no parent is fetched for it" {
+  with_servers(command => {
+    Peers.files["themes/art/index.json"] = `{"parents": ["base"], "icons": {}}`
+    Peers.files["themes/base/index.json"] = `
+      {"parents": ["far"], "aliases": {"trash": "bin"},
+       "icons": {"trash": [{"file": "trash.svg", "size": 16, "variant": "dark"}]}}
+      `
+    serve_only("files", [`{"name": "trash", "size": 16, "variant": "dark"}`])
+    entry = "  1. trash: completes files\n       draw at 16 dark"
+    since = checkpoint()
+    expect drawing_list_in(run_command(command))
+      == "{entry} (dark only: in light it's an alias of bin)\n"
+    expect since.outgoing_calls("GET /far").is_empty()
+
+    Peers.files["themes/art/index.json"] = `
+      {"parents": ["base"], "icons": {"trash": [{"file": "t.svg", "size": 16, "variant": "light"}]}}
+      `
+    expect drawing_list_in(run_command(command)) == "{entry}\n"
+  })
+}
+
 // ## The preview folder
 
 // Returns the files that the saved page shows, each once.
