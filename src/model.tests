@@ -146,6 +146,17 @@ pub fn Search.outcome(self, request: Request) -> Outcome {
   if @is_whole { outcome_of(@known, request) } else { early_outcome_of(@known, request) }
 }
 
+// ## The drawing list
+
+// Returns the warning for an icon that's listed in these variants.
+pub fn warning_for(all: [Theme], name: Name, listed: [Variant]) -> Text? {
+  [only] = Set.of(listed).keys() else return none
+  other: Variant = if only is :light { :dark } else { :light }
+  nearest = all[try nearest_to_know(all, name, other)]
+  if has_drawing(nearest, name, other) { return none }
+  "{only.name} only: in {other.name} it's an alias of {nearest.index.aliases[name]}"
+}
+
 // ## Alias loops
 
 // Returns each loop as its names, from the alphabetically first and back to it.

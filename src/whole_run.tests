@@ -3,12 +3,12 @@
 import json
 import random { Rng }
 import web
-import ./coverage { Coverage }
+import ./coverage { Application, Coverage }
 import ./drawings { Drawing, Variant }
 import ./fetch { Server }
 import ./helpers
 import ./model
-import ./names { Name }
+import ./names { Id, Name }
 import ./page
 import ./pictures
 import ./report
@@ -150,16 +150,24 @@ test "the report and the page give every loop in the themes that were read, and 
 }
 
 // An entry of the drawing list, as read back from the report. `others` are only helped.
-data Entry { name: Name, completes: List<Text>, others: List<Text>, drawings: List<Drawing> }
+data Entry {
+  name: Name,
+  completes: List<Text>,
+  others: List<Text>,
+  drawings: List<Drawing>,
+  warning: Text?,
+}
 
 fn Run.drawing_list(self) -> List<Entry> {
   @section("Drawing list").chunks(2).map(lines => {
     heading = lines[0].cut(' ').1 else panic("an entry has a number")
+    (forms, warning) = lines[1].cut_text(" (")
     Entry {
       name: Name(heading.cut(':').0),
       completes: listed_after("completes ", heading),
       others: listed_after("helps ", heading),
-      drawings: listed_after("draw at ", lines[1]).map(form => drawing_for(form)),
+      drawings: listed_after("draw at ", forms).map(form => drawing_for(form)),
+      warning: warning.map(rest => Text(rest.trim_suffix(")"))),
     }
   })
 }
@@ -207,6 +215,50 @@ test "after I draw what the report says, the next run completes what it promised
 
     last = run(with_drawn(world, first.drawing_list()))
     expect last.apps_where(app => not app.is_complete()).difference(unsure).is_empty()
+  })
+}
+
+// Each application has one request that the artist's theme doesn't meet, and all that it does. So
+// a drawing that spoils any answer leaves its own application incomplete.
+fn demanding_world(edit rng: Rng) -> World {
+  var world = World { ..worlds.random_world(edit rng), silent: none }
+  world.themes[0].index = worlds.crowded_index(edit rng, world.themes[0].index.parents)
+  var met = List<Request>(), unmet = List<Request>()
+  for _ in 0..30 {
+    request = worlds.random_request(edit rng)
+    status = model.status_of(model.outcome_of(world.themes[..1], request), request.form)
+    if status is :own { met.push(request) } else { unmet.push(request) }
+  }
+
+  world.apps = List.filled_by(min(unmet.size, 3), at => Application {
+    id: Id("app{at}"),
+    requests: met + [unmet[at]],
+  })
+
+  world
+}
+
+test "unless the list warns me, drawings with no variant keep its promise too" (seed: u32) {
+  var rng = random.new(seed)
+  for _ in 0..5 {
+    world = demanding_world(edit rng)
+    for entry in run(world).drawing_list().filter(each => each.warning is none) {
+      drawings = entry.drawings.map(drawing => Drawing { ..drawing, variant: none })
+      next = run(with_drawn(world, [Entry { ..entry, drawings }]))
+      expect next.apps_where(app => app.is_complete()).has_all(Set.of(entry.completes))
+    }
+  }
+}
+
+test "a line has a warning just when its name is an alias in the variant that it omits" (
+  seed: u32,
+) {
+  for_some_worlds(seed, (world, edit _rng) => {
+    known = model.search(world).known
+    for entry in run(world).drawing_list() {
+      listed = entry.drawings.filter_map(drawing => drawing.variant)
+      expect entry.warning == model.warning_for(known, entry.name, listed)
+    }
   })
 }
 

@@ -48,6 +48,17 @@ fn random_index(edit rng: Rng) -> Index {
   index
 }
 
+// Most of its names are both drawn and aliases, so they often differ between the variants.
+pub fn crowded_index(edit rng: Rng, parents: [Id]) -> Index {
+  var index = Index { parents: copy parents, icons: Map() }
+  for word in Word.all {
+    if rng.chance(0.8) { index.icons[Name(word.text)] = [random_drawing(edit rng)] }
+    if rng.chance(0.8) { index.aliases[Name(word.text)] = random_name(edit rng) }
+  }
+
+  index
+}
+
 // They're named t0, t1 and so on, and have no parents.
 pub fn random_themes(edit rng: Rng, count: Size) -> List<Theme> {
   List.filled_by(count, at => Theme { id: Id("t{at}"), index: random_index(edit rng) })
