@@ -15,10 +15,6 @@ SPEC.md is a short brief, so these were decided here.
   the right size, scale and variant, with no shortening.
 - **Does the ranking suppose that the icons above have been drawn?** No. Each icon is credited with
   the applications that it would complete by itself.
-- **Does rule 4 cover a drawing for both variants, if the list asks for one?** No. If that name is an
-  alias in the other variant, such a drawing overrides the alias, and may be the wrong size there.
-  The list also counts the two variants' gaps as two icons, even if drawing that name would close
-  both. It could instead warn of such a name, or list its other variant too.
 - **Is a picture that I edited inside a preview my own file?** Yes. It's never removed, and a run
   that needs its name saves no page and asks me to move it. The page and drawing-list.txt are always
   the program's, so edits to those are lost, with no warning. They could instead be protected as the
@@ -37,6 +33,7 @@ SPEC.md is a short brief, so these were decided here.
 2. A timeout is never taken as proof that a theme lacks an icon.
 3. Every alias loop is reported with its full chain of names.
 4. If I draw an icon as the list describes it, the applications that it names become complete.
+   Unless it has a warning, that's so for drawings with no variant too.
 5. A parent theme is fetched only when a request needs it.
 6. The preview never overwrites or removes my own files, whatever a server sends.
 
@@ -52,6 +49,10 @@ SPEC.md is a short brief, so these were decided here.
   nothing is complete.
 - The drawing list gives the name that a request's aliases end at, or a loop's first name in
   alphabetical order. It doesn't suggest adding aliases.
+- A name that's an alias in just one variant has its two variants' gaps counted as two icons, even
+  if drawing that name would close both.
+- The list's warning goes by the themes that were read, and no parent is fetched for it. It names
+  the alias's own target, even if that's another alias or leads nowhere.
 - Between drawings that are equally near in size, the larger wins, then one made for the variant,
   then a fixed one over a scalable one. Any tie that's left goes by the drawings' sizes, scales and
   file names.

@@ -53,6 +53,11 @@ shortened name), *borrowed* (a parent's), *missing*, or *unknown* (it depends on
 couldn't be read). An application is complete when all of its requests are *own*. The drawing list
 is ranked by how many applications an icon completes, then by how many it helps, then by name.
 
+If the list has an icon in just one variant, and its name is an alias in the other, a drawing with no
+variant would override that alias. So its line ends with a warning, in the report and on the page:
+
+    draw at 32 light (light only: in dark it's an alias of folder)
+
 ## What's proved, and what's tested
 The numbers are those of the rules in NOTES.md. The proofs cover calls that return. They start from
 indexes and requests that have been read, and end at the values that the report is written from.

@@ -10,6 +10,10 @@ pub type Scale = Int where 1 <= it <= 65_535
 // The color scheme of the desktop that an icon is shown on.
 pub type Variant = light | dark
 
+pub fn Variant.other(self) -> Variant {
+  if self is :light { :dark } else { :light }
+}
+
 // One of the forms that an icon can be asked for in.
 pub data Form { size: IconSize, scale: Scale, variant: Variant }
 

@@ -15,7 +15,11 @@ pub data Suggestion {
   forms: List<Form> = [],
   completes: List<Id> = [],
   helps: List<Id> = [],
+  warning: AliasAtRisk? = none,
 }
+
+// An icon's alias in a variant that isn't listed. A drawing with no variant would override it.
+pub data AliasAtRisk { variant: Variant, target: Name }
 
 // Returns the icons that complete the most applications first, then those that help the most, and
 // then goes by name.
@@ -44,10 +48,22 @@ pub fn rank(apps: [Coverage], lineage: Lineage) -> List<Suggestion> {
 
     suggestion.forms.sort_by(form => form.sort_key())
     suggestion.forms.dedup()
+    suggestion.warning = alias_at_risk(suggestion.name, suggestion.forms, lineage)
   }
 
   ranked.sort_by(each => (-each.completes.size, -each.helps.size, each.name[..]))
   ranked
+}
+
+fn alias_at_risk(name: Name, forms: [Form], lineage: Lineage) -> AliasAtRisk? {
+  for variant in Variant.all {
+    if forms.any(form => form.variant == variant) { continue }
+    if aliases.look_up(lineage.themes, name, variant) is :alias(target) {
+      return AliasAtRisk { variant, target }
+    }
+  }
+
+  none
 }
 
 // Whether each form is wanted under this name, and each application that the suggestion is said to

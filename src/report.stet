@@ -51,7 +51,7 @@ fn drawing_list(suggestions: [Suggestion]) -> List<Text> {
   var lines = List<Text>()
   for at, suggestion in suggestions {
     lines.push("{at + 1}. {suggestion.name}: {describe_benefit(suggestion)}")
-    lines.push("     draw at {describe_forms(suggestion.forms)}")
+    lines.push("     draw at {describe_drawings(suggestion)}")
   }
 
   lines
@@ -71,7 +71,13 @@ pub fn describe_benefit(suggestion: Suggestion) -> Text {
   parts.join("; ")
 }
 
-pub fn describe_forms(forms: [Form]) -> Text { forms.map(form => describe_form(form)).join(", ") }
+// Returns the forms to draw the icon in, and then any warning.
+pub fn describe_drawings(suggestion: Suggestion) -> Text {
+  forms = suggestion.forms.map(form => describe_form(form)).join(", ")
+  alias = suggestion.warning else return forms
+  listed = alias.variant.other()
+  "{forms} ({listed.name} only: in {alias.variant.name} it's an alias of {alias.target})"
+}
 
 pub fn describe_form(form: Form) -> Text {
   scale = if form.scale == 1 { "" } else { "@{form.scale}x" }

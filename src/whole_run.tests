@@ -133,8 +133,8 @@ fn Run.section(self, title: Str) -> List<Text> {
 // Returns the items under a heading of the page.
 fn Run.page_section(self, title: Str) -> List<Text> {
   rest = @html.cut_text("<h2>{title}</h2><ol>\n").1 else return []
-  items = rest.cut_text("</ol>").0.lines()
-  items.map(item => item.trim_prefix("<li>").trim_suffix("</li>").replace("&gt;", ">"))
+  items = rest.cut_text("</ol>").0.replace("&gt;", ">").replace("&#39;", "'")
+  items.lines().map(item => Text(item.trim_prefix("<li>").trim_suffix("</li>")))
 }
 
 test "the report and the page give every loop in the themes that were read, and no other" (

@@ -17,4 +17,4 @@ Drawing list:
   2. folder-inbox: helps mail
        draw at 32 light
   3. go-back: helps mail
-       draw at 32 light
+       draw at 32 light (light only: in dark it's an alias of go-previous)
