@@ -75,9 +75,12 @@ indexes and requests that have been read, and end at the values that the report 
    in effect is found, and each chain that's found is a whole loop. Only tested: that each is written
    once, in full, in the report and on the page.
 4. **Drawing an icon keeps the list's promise.** Proved: if the artist adds drawings of a listed icon
-   that cover the listed sizes and scales, for just the listed variants, then each application that
-   it's said to complete is complete. That holds even if some parents were unread. Only tested: that
-   no gap or application is left off the list, whom an icon helps, the ranking, and the wording.
+   that cover the listed sizes, scales and variants, then each application that it's said to complete
+   is complete. If the icon has a warning, they have to be for just the listed variant, and otherwise
+   they may have no variant. That holds even if some parents were unread. An icon has a warning just
+   when it's an alias in a variant that isn't listed, and the warning has that alias's target. Only
+   tested: that no gap or application is left off the list, whom an icon helps, the ranking, and the
+   wording.
 5. **Parents are fetched only as needed.** Proved: a parent is fetched only while some request has
    no answer, and fetching goes on until all have one or a parent can't be read. Parents come in the
    order given above, none is forgotten, and none comes twice. Only tested: that those requests are

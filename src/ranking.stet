@@ -25,6 +25,7 @@ pub data AliasAtRisk { variant: Variant, target: Name }
 // then goes by name.
 pub fn rank(apps: [Coverage], lineage: Lineage) -> List<Suggestion> {
   claim every suggestion in result { is_sound(suggestion, apps, lineage) }
+  claim every suggestion in result { is_warned_rightly(suggestion, lineage) }
 
   var by_name = Map<Name, Suggestion>()
   for app in apps {
@@ -43,12 +44,14 @@ pub fn rank(apps: [Coverage], lineage: Lineage) -> List<Suggestion> {
   }
 
   var ranked = by_name.values()
-  for edit suggestion in ranked {
+  for at, edit suggestion in ranked {
     invariant every each in ranked { is_sound(each, apps, lineage) }
+    invariant every i in 0..at { is_warned_rightly(ranked[i], lineage) }
 
     suggestion.forms.sort_by(form => form.sort_key())
     suggestion.forms.dedup()
     suggestion.warning = alias_at_risk(suggestion.name, suggestion.forms, lineage)
+    prove is_warned_rightly(suggestion, lineage)
   }
 
   ranked.sort_by(each => (-each.completes.size, -each.helps.size, each.name[..]))
@@ -75,6 +78,23 @@ pub spec fn is_sound(suggestion: Suggestion, apps: [Coverage], lineage: Lineage)
         app.id == id and lacks_only(app, suggestion.name, suggestion.forms, lineage)
       }
     }
+}
+
+// Whether there's a warning just when the name is an alias in a variant that isn't listed, and it
+// gives that alias.
+pub spec fn is_warned_rightly(suggestion: Suggestion, lineage: Lineage) -> Bool {
+  match suggestion.warning {
+    some(alias) => not lists(suggestion, alias.variant)
+      and aliases.look_up(lineage.themes, suggestion.name, alias.variant) == :alias(alias.target)
+    none => every variant: Variant {
+      lists(suggestion, variant)
+        or aliases.look_up(lineage.themes, suggestion.name, variant) is not :alias(_)
+    }
+  }
+}
+
+pub spec fn lists(suggestion: Suggestion, variant: Variant) -> Bool {
+  any form in suggestion.forms { form.variant == variant }
 }
 
 pub spec fn is_wanted(name: Name, form: Form, lineage: Lineage) -> Bool {

@@ -17,7 +17,7 @@ pub proof fn drawing_completes(
   }
 
   // Each named application lacks only this icon. So its gaps are closed, and the rest is kept.
-  prove is_sound(suggestion, apps, before)
+  prove is_sound(suggestion, apps, before) and is_warned_rightly(suggestion, before)
   prove every app in apps {
     if lacks_only(app, suggestion.name, suggestion.forms, before) { is_complete_in(app, after) }
   } by {
@@ -42,7 +42,7 @@ pub spec fn is_own_in(request: Request, lineage: Lineage) -> Bool {
 }
 
 // Whether all that has changed is that the artist has added drawings of the suggested icon, which
-// cover each listed form, and are for no other variant.
+// cover each listed form. If it has a warning, they're for no other variant.
 pub spec fn is_drawn(suggestion: Suggestion, before: [Theme], after: [Theme]) -> Bool {
   0 < before.size <= after.size
     and every i in 1..before.size { identical(before[i], after[i]) }
@@ -53,28 +53,26 @@ pub spec fn is_drawn(suggestion: Suggestion, before: [Theme], after: [Theme]) ->
     and adds_forms(
       themes.drawings_of(before[0], suggestion.name),
       themes.drawings_of(after[0], suggestion.name),
-      suggestion.forms,
+      suggestion,
     )
 }
 
-pub spec fn adds_forms(before: [Drawing], after: [Drawing], forms: [Form]) -> Bool {
+pub spec fn adds_forms(before: [Drawing], after: [Drawing], suggestion: Suggestion) -> Bool {
   every drawing in before { after.has(drawing) }
-    and every form in forms {
+    and every form in suggestion.forms {
       any drawing in after {
         drawing.suits(form.variant) and drawings.is_made_for(drawing, form)
       }
     }
     and every drawing in after {
-      before.has(drawing) or every variant: Variant {
-        if drawing.suits(variant) {
-          any form in forms { form.variant == variant }
-        }
+      before.has(drawing) or suggestion.warning is none or every variant: Variant {
+        if drawing.suits(variant) { lists(suggestion, variant) }
       }
     }
 }
 
 proof fn gap_is_closed(request: Request, suggestion: Suggestion, before: Lineage, after: Lineage) {
-  require is_drawn(suggestion, before.themes, after.themes)
+  require is_drawn(suggestion, before.themes, after.themes), is_warned_rightly(suggestion, before)
   require ends_at(request, suggestion.name, before), suggestion.forms.has(request.form)
 
   claim resolve.resolve(after, request).status(request.form) is :own
@@ -100,7 +98,7 @@ proof fn gap_is_closed(request: Request, suggestion: Suggestion, before: Lineage
 }
 
 proof fn own_is_kept(request: Request, suggestion: Suggestion, before: Lineage, after: Lineage) {
-  require is_drawn(suggestion, before.themes, after.themes)
+  require is_drawn(suggestion, before.themes, after.themes), is_warned_rightly(suggestion, before)
   require every form in suggestion.forms { is_wanted(suggestion.name, form, before) }
   require resolve.resolve(before, request).status(request.form) is :own
 
@@ -132,7 +130,7 @@ proof fn own_is_kept(request: Request, suggestion: Suggestion, before: Lineage, 
   resolve.is_own_along(after, request, path)
 }
 
-// An alias is overridden only if it's the drawn icon, in a listed variant.
+// An alias is overridden only if it's the drawn icon, in a listed variant or with no warning.
 proof fn alias_is_kept(
   name: Name,
   variant: Variant,
@@ -141,7 +139,8 @@ proof fn alias_is_kept(
   after: [Theme],
 ) {
   require is_drawn(suggestion, before, after), aliases.look_up(before, name, variant) is :alias(_)
-  require name != suggestion.name or every form in suggestion.forms { form.variant != variant }
+  require name != suggestion.name
+    or (suggestion.warning is not none and not lists(suggestion, variant))
 
   claim aliases.look_up(after, name, variant) == aliases.look_up(before, name, variant)
 
