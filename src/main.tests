@@ -151,6 +151,49 @@ test "a bad command line is refused" {
   })
 }
 
+// ## A bad entry in an index
+
+const bad_size_index = `
+  {"icons": {"edit": [{"file": "edit.svg", "size": 16}],
+             "folder": [{"file": "16.svg", "size": 16}, {"file": "0.svg", "size": 0}],
+             "zoom": [{"file": "zoom.svg", "size": 16}]}}
+  `
+
+fn tells_of_bad_size(message: Str) -> Bool {
+  ["folder", "size", "must be 1 to 65535"].all(part => message.contains(part))
+    and not ["edit", "zoom"].any(sound => message.contains(sound))
+}
+
+test "a bad drawing in my index is reported with its icon's name" {
+  with_servers(command => {
+    Peers.files["themes/art/index.json"] = bad_size_index
+    run = run_command(command)
+    expect run.exit_code == 1 and run.stdout == ""
+    expect tells_of_bad_size(run.stderr)
+  })
+}
+
+test "a bad drawing in a parent's index is reported with its icon's name" {
+  with_servers(command => {
+    Peers.files["themes/base/index.json"] = bad_size_index
+    run = run_command(command)
+    line = (run.stdout.cut_text("Incomplete:\n").1 else "").cut('\n').0
+    expect run.exit_code == 3 and line.starts_with("  can't read the theme base: ")
+    expect tells_of_bad_size(line)
+  })
+}
+
+test "a bad alias, or a name that's given twice, is named" {
+  with_servers(command => {
+    Peers.files["themes/art/index.json"] = each(
+      `{"icons": {}, "aliases": {"inbox": ""}}`,
+      `{"icons": {"inbox": [], "zoom": [], "inbox": []}}`,
+    )
+    run = run_command(command)
+    expect run.exit_code == 1 and run.stderr.contains("inbox")
+  })
+}
+
 // ## The drawing list's warning
 
 // Leaves the first server with one application, which requests these icons.
