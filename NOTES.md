@@ -25,8 +25,6 @@ SPEC.md is a short brief, so these were decided here.
   compressed SVG, so a theme that needs one always exits with 3. They could be converted instead.
 - **Is a picture trusted if its server gives no length?** Yes, so one that's cut short is saved with
   no warning. Refusing them would leave such a server's themes with no pictures at all.
-- **Should one bad entry make a whole index unreadable?** Yes, since skipping it could change what's
-  selected. The report says what's wrong, but not which icon has the fault.
 
 ## Rules that must always hold
 1. The same indexes always select the same icon, whatever order they arrive in.
@@ -61,6 +59,9 @@ SPEC.md is a short brief, so these were decided here.
   in one, has a size or a scale outside 1 to 65,535, or names a path that leaves its folder. That
   includes a part that some servers would read as . or .., such as `..;` or `%2e`.
   Unknown fields are ignored. Any file over 16 MiB is unreadable, which is the HTTP client's limit.
+- One bad entry makes a whole index unreadable, since skipping it could change what's selected. If
+  the fault is in an icon or an alias, even as a syntax error, the message names that one as well,
+  with JSON's escapes for control characters. A message that the file ends too soon names none.
 - A file is tried up to three times, and redirects are followed only below the server's URL. Icon
   lists and pictures are asked for in batches of 32, and a batch with no answer at all ends that.
   A 429, 502, 503, 504 or 507 counts as no answer.

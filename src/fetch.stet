@@ -49,16 +49,37 @@ pub spec fn has_file(sent: web.SendResult) -> Bool {
   sent is :response(response) and response.status == 200
 }
 
-pub fn Server.json<T: Json + Owned>(self, path: Url) -> Fetched<T> {
+// If the file is malformed, `describe_at` is given it and the fault's offset, and may say where
+// that is.
+pub fn Server.json<T: Json + Owned>(
+  self,
+  path: Url,
+  describe_at: pure fn([u8], Size) -> Text? = no_place,
+) -> Fetched<T> {
   claim if result is :absent { last web.Client.send returned sent and says_absent(sent) }
   claim if result is :got(_) { last web.Client.send returned sent and has_file(sent) }
 
   match take @bytes(path) {
-    :got(body) => :got(json.decode<T>(body) catch e { return :unusable("it's malformed: {e}") })
+    :got(body) => :got(json.decode<T>(body) catch e {
+      var cause = "it's malformed: {e}"
+      offset = e.offset else find_bad_utf8(body)
+      if offset is some(at) and describe_at(body, at) is some(place) { cause.add(" ({place})") }
+      return :unusable(cause)
+    })
     :absent => :absent
     :unusable(cause) => :unusable(cause)
     :unanswered(cause) => :unanswered(cause)
   }
+}
+
+pub fn no_place(_file: [u8], _offset: Size) -> Text? { none }
+
+// A JSON error has no offset for this fault. A last character that's cut off doesn't count.
+fn find_bad_utf8(file: [u8]) -> Size? {
+  whole = file.trim_partial_char()
+  var at: Size = 0
+  while whole.decode_char(at) is some((_, size)) { at += size }
+  if at < whole.size { at } else { none }
 }
 
 // Returns what was fetched, or fails with the reason that it wasn't.

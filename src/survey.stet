@@ -3,6 +3,7 @@ import json { Json }
 import web
 import ./coverage { Application, Coverage }
 import ./drawings { Form, IconSize, Scale, Variant }
+import ./entries
 import ./fetch { Server, Unavailable }
 import ./loops { Loop }
 import ./names { Id, Name }
@@ -86,7 +87,7 @@ fn read_applications(server: Server, edit problems: List<Text>) -> List<Applicat
 
 fn read_next(server: Server, lineage: Lineage) -> fetch.Fetched<Index> {
   theme = lineage.next() else panic("a theme is waiting")
-  server.json<Index>("/{theme}/index.json")
+  server.json<Index>("/{theme}/index.json", entries.describe_at)
 }
 
 fn read_own_theme(server: Server, theme: Id) -> Lineage {

@@ -38,8 +38,8 @@ test "a parent that can't be read gives way to neither a later parent nor a shor
 // ## Finding the fault in an index
 
 // Returns what the artist is told of an index that can't be read.
-fn complaint_about(index: Str) -> Text {
-  var http = web.FakeHttp { replies: [web.reply(200, index)] }
+fn complaint_about(index: [u8]) -> Text {
+  var http = web.FakeHttp { replies: [:response(web.Response { status: 200, body: index })] }
   with Http = edit http {
     _ = read_own_theme(Server("https://themes.example", 1s), "art") catch CannotStart { message } {
       return message
@@ -106,8 +106,8 @@ test "a name that's itself at fault is given, with escapes for its control chara
   (written, shown) = each(
     (`""`, ""),
     (`"caf\u00e9\n"`, `café\n`),
-    (`"a\u001b[2J"`, `a\x1b[2J`),
-    (`"a\u202eb"`, `a\xe2\x80\xaeb`),
+    (`"a\u001b[2J"`, `a\u001b[2J`),
+    (`"a\u202eb"`, `a\u202eb`),
     ("\"a\tb\"", `a\tb`),  // JSON doesn't allow a tab that isn't escaped.
     (`"a\qb"`, `a\qb`),
   )
@@ -115,6 +115,15 @@ test "a name that's itself at fault is given, with escapes for its control chara
   message = complaint_about(index_with(section, "{written}: {value}", each(0..3)))
   expect message.ends_with(" (in the {noun} \"{shown}\")")
   expect not message.chars.any(c => c.is_unsafe_to_print())
+}
+
+test "an entry with a byte that isn't UTF-8 is named, unless the file just stops there" {
+  start = `{"icons": {"é": [], "caf`
+  in_name = complaint_about(concat([start, [0xe9], `": []}}`]))
+  expect in_name.ends_with("must be JSON in UTF-8 (in the icon \"caf\u{fffd}\")")
+  in_file = complaint_about(concat([start, `": [{"size": 1, "file": "`, [0xe9], `.svg"}]}}`]))
+  expect in_file.ends_with("must be JSON in UTF-8 (in the icon \"caf\")")
+  expect complaint_about(concat([start, [0xc3]])).ends_with("must be JSON in UTF-8")
 }
 
 test "no icon or alias is blamed for a fault that's elsewhere" {
