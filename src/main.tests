@@ -1,7 +1,8 @@
 // These tests run the real main against two fake servers, on a simulated machine.
+import gzip
 import server/scenarios {
   Behavior, CommandResult, FakeResponse, PeerRequest, Peers, checkpoint, peer_address, run_command,
-  set_peer, set_peer_behavior, check_concurrent, read_file, write_file,
+  set_peer, set_peer_behavior, check_concurrent, main_host, read_file, write_file,
 }
 import ./helpers
 
@@ -10,13 +11,18 @@ with scenarios
 // ## The fake servers
 
 // Each key is a server's name and then a path. A picture is labeled with its own path.
-shared type Servers { files: Map<Text, Text>, delays_ms: Map<Text, Int> = Map() }
+shared type Servers {
+  files: Map<Text, Text>,
+  binary_files: Map<Text, List<u8>> = Map(),
+  delays_ms: Map<Text, Int> = Map(),
+}
 
 Servers is Peers {
   fn respond(edit self, request: PeerRequest) -> FakeResponse {
     path = "{request.peer}/{request.route[1..].join("/")}"
     delay_ms = @delays_ms.get(path) else 0
     if @files.get(path) is some(body) { return FakeResponse { body, delay_ms } }
+    if @binary_files.get(path) is some(bytes) { return FakeResponse { binary_body: bytes } }
     if not path.ends_with(".svg") { return FakeResponse { status: 404 } }
     FakeResponse { body: helpers.picture(path) }
   }
@@ -177,8 +183,8 @@ test "a bad drawing in a parent's index is reported with its icon's name" {
   with_servers(command => {
     Peers.files["themes/base/index.json"] = bad_size_index
     run = run_command(command)
-    line = (run.stdout.cut_text("Incomplete:\n").1 else "").cut('\n').0
-    expect run.exit_code == 3 and line.starts_with("  can't read the theme base: ")
+    line = problems_in(run)[0]
+    expect run.exit_code == 3 and line.starts_with("can't read the theme base: ")
     expect tells_of_bad_size(line)
   })
 }
@@ -197,7 +203,7 @@ test "a bad alias, or a name that's given twice, is named" {
 // ## The drawing list's warning
 
 // Leaves the first server with one application, which requests these icons.
-fn serve_only(app: Str, requests: [Str]) {
+fn serve_only(app: Str, requests: [Text]) {
   Peers.files["apps/index.json"] = "\{\"applications\": [\"{app}\"]}"
   Peers.files["apps/{app}/icons.json"] = "\{\"icons\": [{requests.join(", ")}]}"
 }
@@ -267,6 +273,11 @@ fn shown_files() -> List<Text> {
   Set.of(html.split_text("src='").list()[1..].map(rest => "out/{rest.cut('\'').0}")).keys()
 }
 
+fn saved_files() -> List<Text> {
+  all = main_host().edit_disk(disk => disk.files.keys())
+  all.filter_map(path => "out/pictures/{try path.cut_text("out/pictures/").1}")
+}
+
 // Returns each picture's path on the server.
 fn shown_pictures() -> List<Text> {
   shown_files().map(file => helpers.label_of(read_file(file) else "") else "lost")
@@ -285,7 +296,7 @@ test "the folder has the page, its pictures and the drawing list" {
     since = checkpoint()
     expect run_command(command).exit_code == 0
     expect read_file("out/drawing-list.txt") == whole_report
-    expect shown_pictures() == first_pictures
+    expect shown_pictures() == first_pictures and Set.of(saved_files()) == Set.of(shown_files())
     expect since.outgoing_calls("GET /base/as.svg").size == 1
   })
 }
@@ -361,6 +372,45 @@ test "a web page that's sent in place of a picture is reported, and isn't saved"
     run = run_command(command)
     expect run.exit_code == 3 and run.stdout.contains("can't read the picture base/as.svg: ")
     expect shown_pictures() == first_pictures[..1]
+  })
+}
+
+// Returns the page's tile for an icon that's requested once.
+fn tile_of(name: Str) -> Text {
+  tiles = (read_file("out/index.html") else "").split_text("<figure ").list()
+  Text(tiles[1..].first_where(tile => tile.contains("<b>{name}</b>")) else panic("it has no tile"))
+}
+
+// Returns the lines under the report's Incomplete heading.
+fn problems_in(run: CommandResult) -> List<Text> {
+  rest = run.stdout.cut_text("\nIncomplete:\n").1 else return []
+  rest.cut_text("\n\n").0.lines().map(line => Text(line.trim()))
+}
+
+test "a gzipped SVG is shown and an XPM is marked, and neither makes the report incomplete" {
+  with_servers(command => {
+    Peers.files["themes/art/index.json"] = `
+      {"icons": {"a": [{"file": "a.svgz", "size": 16}], "b": [{"file": "b.png", "size": 16}],
+                 "c": [{"file": "c.svgz", "size": 16}]}}
+      `
+    Peers.binary_files["themes/art/a.svgz"] = gzip.compress(helpers.picture("a"))
+    Peers.files["themes/art/b.png"] = "/* XPM */\nstatic char *b[] = \{};\n"
+    Peers.binary_files["themes/art/c.svgz"] = gzip.compress("<!doctype html><title>Sign in</title>")
+    requests = ["a", "b", "c"].map(name => "\{\"name\": \"{name}\", \"size\": 16}")
+
+    serve_only("editor", requests[..2])
+    run = run_command(command)
+    expect run.exit_code == 0 and not run.stdout.contains("Incomplete")
+    expect run.stdout.starts_with("art completes 1 of 1 application.")
+    expect shown_pictures() == ["a"] and shown_files()[0].ends_with(".svg")
+    expect saved_files() == shown_files()
+    expect tile_of("b").contains("XPM, not shown")
+
+    serve_only("editor", requests)
+    with_page = run_command(command)
+    expect with_page.exit_code == 3
+    expect problems_in(with_page)
+      == ["can't read the picture art/c.svgz: it isn't a picture that browsers show"]
   })
 }
 
