@@ -2,7 +2,7 @@
 import gzip
 import server/scenarios {
   Behavior, CommandResult, FakeResponse, PeerRequest, Peers, checkpoint, peer_address, run_command,
-  set_peer, set_peer_behavior, check_concurrent, main_host, read_file, write_file,
+  set_peer, set_peer_behavior, check_concurrent, main_host, read_file, read_file_bytes, write_file,
 }
 import ./helpers
 
@@ -411,6 +411,78 @@ test "a gzipped SVG is shown and an XPM is marked, and neither makes the report 
     expect with_page.exit_code == 3
     expect problems_in(with_page)
       == ["can't read the picture art/c.svgz: it isn't a picture that browsers show"]
+  })
+}
+
+type Contents = svg | png | xpm | web_page | nothing
+type Packing = plain | gzipped | gzipped_twice | gzip_cut_short | gzip_with_bad_checksum
+type Extension = svg | svgz | png | xpm
+data Picture { contents: Contents, packing: Packing, extension: Extension }
+
+fn Picture.unpacked(self, label: Str) -> List<u8> {
+  match @contents {
+    :svg => concat([helpers.picture(label)])
+    :png => concat([[0x89], "PNG", label])
+    :xpm => concat(["/* XPM */\n", helpers.picture(label)])
+    :web_page => concat(["<html>", helpers.picture(label)])
+    :nothing => []
+  }
+}
+
+fn Picture.body(self, label: Str) -> List<u8> {
+  var packed = gzip.compress(@unpacked(label))
+  match @packing {
+    :plain => return @unpacked(label)
+    :gzipped => {}
+    :gzipped_twice => return gzip.compress(packed)
+    :gzip_cut_short => _ = packed.pop()
+    :gzip_with_bad_checksum => packed[packed.size - 8] ^= 1
+  }
+
+  packed
+}
+
+type Fate = shown | marked | reported
+
+table fate_of(contents: Contents, packing: Packing) -> Fate {
+  :svg | :plain or :gzipped => :shown
+  :png | :plain             => :shown
+  :xpm | :plain             => :marked
+  _    | _                  => :reported
+}
+
+test "each selected picture is shown, marked as an XPM or reported, as its contents say" (
+  served_pictures: [Picture; 4],
+) {
+  with_servers(command => {
+    var icons = List<Text>(), requests = List<Text>()
+    for n, picture in served_pictures {
+      file = "{n}.{picture.extension.name}"
+      Peers.binary_files["themes/art/{file}"] = picture.body("i{n}")
+      icons.push("\"i{n}\": [\{\"file\": \"{file}\", \"size\": 16}]")
+      requests.push("\{\"name\": \"i{n}\", \"size\": 16}")
+    }
+
+    Peers.files["themes/art/index.json"] = "\{\"icons\": \{{icons.join(", ")}}}"
+    serve_only("editor", requests)
+    run = run_command(command)
+    expect run.stdout.starts_with("art completes 1 of 1 application.")
+
+    fates = served_pictures.map(picture => fate_of(picture.contents, picture.packing))
+    expect run.exit_code == if fates.has(:reported) { 3 } else { 0 }
+    expect problems_in(run).size == fates.count(fate => fate is :reported)
+    expect saved_files().size == fates.count(fate => fate is :shown)
+    for n, picture in served_pictures {
+      tile = tile_of("i{n}")
+      expect tile.contains("<img ") == (fates[n] is :shown)
+      expect tile.contains("XPM, not shown") == (fates[n] is :marked)
+      expect problems_in(run).any(line => line.contains(" art/{n}.")) == (fates[n] is :reported)
+      if tile.cut_text("src='").1 is some(rest) {
+        file = rest.cut('\'').0
+        expect file.ends_with(".{picture.contents.name}")
+        expect read_file_bytes("out/{file}") == picture.unpacked("i{n}")
+      }
+    }
   })
 }
 
