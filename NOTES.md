@@ -21,8 +21,6 @@ SPEC.md is a short brief, so these were decided here.
   pictures are, by a hash in the marker.
 - **Is an alias's target shortened?** No, only the requested name is. If inbox is an alias of
   folder-inbox, and only folder is drawn, then inbox is missing.
-- **Should a picture that a browser can't show make the report incomplete?** Yes, even a sound XPM or
-  compressed SVG, so a theme that needs one always exits with 3. They could be converted instead.
 - **Is a picture trusted if its server gives no length?** Yes, so one that's cut short is saved with
   no warning. Refusing them would leave such a server's themes with no pictures at all.
 
@@ -34,6 +32,7 @@ SPEC.md is a short brief, so these were decided here.
    Unless it has a warning, that's so for drawings with no variant too.
 5. A parent theme is fetched only when a request needs it.
 6. The preview never overwrites or removes my own files, whatever a server sends.
+7. A picture that's selected is shown, marked as an XPM, or named under Incomplete.
 
 ## Other rules
 - Loops are reported for every theme that was fetched, even if no request runs into them. A parent
@@ -66,7 +65,10 @@ SPEC.md is a short brief, so these were decided here.
   lists and pictures are asked for in batches of 32, and a batch with no answer at all ends that.
   A 429, 502, 503, 504 or 507 counts as no answer.
 - A picture that can't be read makes the report incomplete, but doesn't change what's selected. So
-  does one whose contents aren't SVG, PNG, JPEG, GIF, WebP, AVIF, BMP or ICO, whatever its name.
+  does one whose contents aren't SVG, PNG, JPEG, GIF, WebP, AVIF, BMP, ICO or XPM, whatever its
+  name, and a gzipped one that's damaged, holds anything but an SVG or unpacks to over 16 MiB.
+- An XPM is a file that begins with `/* XPM */`. It isn't converted or saved, and doesn't change the
+  exit code.
 - A preview is marked by its .icon-coverage file. Each run, even an incomplete one, replaces its
   index.html, its drawing-list.txt and the pictures that the program saved, and leaves other files.
   A file counts as such a picture only while its name is the hash of its contents. Links inside it are

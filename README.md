@@ -32,12 +32,15 @@ couldn't be read.
 | `--apps` | /index.json | `{"applications": ["editor"]}` |
 | | /APP/icons.json | `{"icons": [{"name": "folder", "size": 24, "scale": 2, "variant": "dark"}]}` |
 | `--themes` | /THEME/index.json | `{"parents": ["classic"], "icons": {"folder": [DRAWING]}, "aliases": {"directory": "folder"}}` |
-| | /THEME/FILE | a picture, in a format that browsers show |
+| | /THEME/FILE | a picture in a format that browsers show, a gzipped SVG, or an XPM |
 
 A DRAWING is `{"file": "24/folder.svg", "size": 24, "scale": 2, "variant": "dark"}`. With a
 `max_size` it's scalable, and covers `size` to `max_size` at every scale. `scale` is 1 if it's left
 out. With no `variant`, a request is for light, and a drawing suits both. `parents` and `aliases`
 are optional.
+
+A picture's contents decide its format, whatever its name. A gzipped SVG is unpacked, up to 16 MiB.
+An XPM's tile says "XPM, not shown".
 
 ## How a name is resolved
 1. Themes are searched in order: the artist's, then each parent followed by its own ancestors. A
@@ -91,6 +94,7 @@ indexes and requests that have been read, and end at the values that the report 
    Stet's file library, and misses an edit made between the reading and the removal. Only tested: the
    check itself, which compares the file's name with the hash of its contents; links and folders in
    the way, crashes, failing disks and two runs at once.
+7. **No selected picture goes unmentioned.** Only tested.
 
 It's also proved that the drawing chosen from an icon's is never for the other variant, that one
 made for the size and scale wins and then the nearest in pixels, and that a tie goes to the larger,

@@ -1,5 +1,8 @@
 // Tells a picture's format from its contents. A server may send a web page or an error with a 200,
 // and a file's name may not match what's in it.
+import gzip
+
+const max_unpacked_bytes = 16 << 20
 
 // A browser goes by a local file's extension to tell an SVG, and by the contents for the rest.
 pub table Format | extension: Str {
@@ -11,8 +14,22 @@ pub table Format | extension: Str {
   other          | "image"  // AVIF, BMP or ICO
 }
 
+// An XPM is a sound picture that browsers don't show.
+pub type Picture = viewable(Format, List<u8>) | xpm
+
+// Unpacks a gzipped SVG. Returns none for a file that's neither viewable nor an XPM.
+pub fn picture_in(take file: List<u8>) -> Picture? {
+  if file.starts_with("/* XPM */") { return :xpm }
+  if file is [0x1f, 0x8b, ..] {
+    unpacked = gzip.decompress(file, max_output: max_unpacked_bytes) catch _ { return none }
+    return if format_of(unpacked) == :svg { :viewable(:svg, unpacked) } else { none }
+  }
+
+  :viewable(try format_of(file), file)
+}
+
 // Returns none for anything that a browser wouldn't show. It doesn't notice damage further in.
-pub fn of(bytes: [u8]) -> Format? {
+fn format_of(bytes: [u8]) -> Format? {
   match bytes {
     [0x89, 'P', 'N', 'G', ..] => :png
     [0xff, 0xd8, 0xff, ..] => :jpeg

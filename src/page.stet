@@ -74,6 +74,8 @@ fn tile(answer: Answer, lineage: Lineage, shown: Pictures) -> Html {
 }
 
 fn image(pick: Pick, size: Int, lineage: Lineage, shown: Pictures) -> Html {
-  file = shown.file_names.get(pictures.source_of(pick, lineage)) else return "not downloaded"
+  source = pictures.source_of(pick, lineage)
+  if shown.xpms.has(source) { return "XPM, not shown" }
+  file = shown.file_names.get(source) else return "not downloaded"
   "<img src='pictures/{file}' width='{size}' height='{size}' alt='' loading='lazy'>"
 }

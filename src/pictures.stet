@@ -3,7 +3,7 @@ import codec
 import sha256
 import web
 import ./fetch { Server, Unavailable }
-import ./formats { Format }
+import ./formats { Format, Picture }
 import ./names { FilePath, Id }
 import ./resolve { Pick }
 import ./survey { Survey }
@@ -26,6 +26,7 @@ pub fn source_of(pick: Pick, lineage: Lineage) -> Source {
 pub data Pictures {
   file_names: Map<Source, Text> = Map(),
   contents: Map<Text, List<u8>> = Map(),  // by file name
+  xpms: Set<Source> = Set(),              // These aren't saved.
   problems: List<Text> = [],
 }
 
@@ -39,24 +40,27 @@ pub fn download(server: Server, found: Survey) -> Pictures {
   var pictures = Pictures {}
   for at, one in take fetched {
     source = sources[at]
-    (format, bytes) = picture_in(one) catch Unavailable { cause } {
+    picture = picture_in(one) catch Unavailable { cause } {
       pictures.problems.push("can't read the picture {source.theme}/{source.file}: {cause}")
       continue
     }
 
-    name = file_name(format, bytes)
-    pictures.file_names[source] = name
-    pictures.contents[name] = bytes
+    match take picture {
+      :viewable(format, bytes) => {
+        name = file_name(format, bytes)
+        pictures.file_names[source] = name
+        pictures.contents[name] = bytes
+      }
+      :xpm => pictures.xpms.add(source)
+    }
   }
 
   pictures
 }
 
-fn picture_in(take fetched: fetch.Fetched<List<u8>>) -> (Format, List<u8>) {
-  bytes = fetched.value()
-  format = formats.of(bytes)
+fn picture_in(take fetched: fetch.Fetched<List<u8>>) -> Picture {
+  formats.picture_in(fetched.value())
     else fail Unavailable { cause: "it isn't a picture that browsers show" }
-  (format, bytes)
 }
 
 fn selected(found: Survey) -> List<Source> {

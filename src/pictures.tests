@@ -1,3 +1,4 @@
+import gzip
 import ./coverage { Application }
 import ./drawings { Drawing, Form }
 import ./resolve { Request }
@@ -61,8 +62,9 @@ const other_bodies: List<List<u8>> = [
   concat(["<Error><Code>NoSuchKey</Code></Error>"]),
   concat(["<!DOCTYPE html><title>Sign in</title>", svg]),
   concat(["<!-- front page -->\n<HTML><body>", svg]),
-  concat(["/* XPM */"]),
-  hex("1f8b0800000000000003"),      // gzip
+  concat([" /* XPM */"]),
+  concat(["/* XPM"]),
+  hex("1f8b0800000000000003"),      // just gzip's header
   hex("524946461a00000057415645"),  // a sound
 ]
 
@@ -74,7 +76,25 @@ test "a picture is saved so that a browser shows it, whatever the index calls it
   expect saved.contents.get(name) == body and is_file_name(name)
 }
 
-test "whatever a browser wouldn't show is reported, and isn't saved" {
-  saved = download_one(each(files), each(other_bodies))
+test "whatever else a browser wouldn't show is reported, and isn't saved" {
+  body = each(other_bodies)
+  saved = download_one(each(files), if each(false, true) { gzip.compress(body) } else { body })
   expect saved.problems.size == 1 and saved.file_names.is_empty() and saved.contents.is_empty()
+  expect saved.xpms.is_empty()
+}
+
+test "a gzipped SVG is saved as it would be unpacked, and any other gzipped picture is reported" {
+  (body, extension) = each(pictures)
+  saved = download_one(each(files), gzip.compress(body))
+  if extension == "svg" {
+    expect saved.contents == download_one("a.svg", body).contents and saved.problems.is_empty()
+  } else {
+    expect saved.problems.size == 1 and saved.contents.is_empty()
+  }
+}
+
+test "an XPM is neither saved nor reported" {
+  saved = download_one(each(files), "/* XPM */")
+  expect saved.xpms.size == 1 and saved.problems.is_empty()
+  expect saved.file_names.is_empty() and saved.contents.is_empty()
 }

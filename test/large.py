@@ -1,5 +1,7 @@
 #!/usr/bin/env python3
-"""Runs the built program on a whole desktop's worth of icons, and against a server that hangs."""
+"""Runs the built program on a whole desktop's worth of icons, against a server that hangs, and on the
+largest gzipped SVG."""
+import gzip
 import json
 import os
 import subprocess
@@ -49,7 +51,9 @@ class Handler(BaseHTTPRequestHandler):
             time.sleep(30)
             return
         picture = f'<svg xmlns="http://www.w3.org/2000/svg">{self.path}</svg>'
-        body = (json.dumps(files[self.path]) if self.path in files else picture).encode()
+        body = files.get(self.path, picture.encode())
+        if not isinstance(body, bytes):
+            body = json.dumps(body).encode()
         self.send_response(200)
         self.send_header("Content-Length", str(len(body)))
         self.end_headers()
@@ -88,3 +92,15 @@ partial = run("--timeout", "2s")
 assert partial.returncode == 3, partial.stderr
 assert "can't read the theme parent2" in partial.stdout and "Drawing list" not in partial.stdout
 assert open("out/index.html").read().count("<em>unknown") == APPS
+
+# A gzipped SVG may unpack to 16 MiB, and no more.
+largest = b'<svg xmlns="http://www.w3.org/2000/svg"/>'.ljust(16 << 20)
+files["/apps/index.json"] = {"applications": ["app0"]}
+files["/apps/app0/icons.json"] = {"icons": [{"name": f"icon-{n}", "size": 16} for n in (0, 2)]}
+files["/themes/art/16/0.svg"] = gzip.compress(largest)
+files["/themes/art/16/2.svg"] = gzip.compress(largest + b" ")
+packed = run()
+assert packed.returncode == 3, packed.stderr
+assert packed.stdout.count("can't read") == 1 and "the picture art/16/2.svg: " in packed.stdout
+[saved] = os.listdir("out/pictures")
+assert saved.endswith(".svg") and open(f"out/pictures/{saved}", "rb").read() == largest
