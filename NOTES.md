@@ -1,28 +1,7 @@
 # Notes
 
 ## Open questions
-SPEC.md is a short brief, so these were decided here.
-
-- **What do the servers send?** No format is given. Both serve plain JSON files, so any static web
-  server will do.
-- **Where does an alias point?** A theme inherits its parents' aliases as well as their drawings,
-  and an alias's target is looked up from the artist's theme again. So a parent's alias can lead to
-  the artist's drawing, and a loop can span themes. A desktop whose aliases are symbolic links would
-  stay in the parent.
-- **Does a parent's specific icon beat the artist's generic one?** Yes. A name is shortened only
-  when no theme has it.
-- **When is an application complete?** When each of its requests gets the artist's own drawing, at
-  the right size, scale and variant, with no shortening.
-- **Does the ranking suppose that the icons above have been drawn?** No. Each icon is credited with
-  the applications that it would complete by itself.
-- **Is a picture that I edited inside a preview my own file?** Yes. It's never removed, and a run
-  that needs its name saves no page and asks me to move it. The page and drawing-list.txt are always
-  the program's, so edits to those are lost, with no warning. They could instead be protected as the
-  pictures are, by a hash in the marker.
-- **Is an alias's target shortened?** No, only the requested name is. If inbox is an alias of
-  folder-inbox, and only folder is drawn, then inbox is missing.
-- **Is a picture trusted if its server gives no length?** Yes, so one that's cut short is saved with
-  no warning. Refusing them would leave such a server's themes with no pictures at all.
+None.
 
 ## Rules that must always hold
 1. The same indexes always select the same icon, whatever order they arrive in.
@@ -35,6 +14,18 @@ SPEC.md is a short brief, so these were decided here.
 7. A picture that's selected is shown, marked as an XPM, or named under Incomplete.
 
 ## Other rules
+- Both servers serve plain JSON files, so any static web server will do.
+- A theme inherits its parents' aliases as well as their drawings, and an alias's target is looked up
+  from the artist's theme again. So a parent's alias can lead to the artist's drawing, and a loop can
+  span themes.
+- A name is shortened only when no theme has it, so a parent's specific icon beats the artist's
+  generic one.
+- Only the requested name is shortened, and never an alias's target. If inbox is an alias of
+  folder-inbox, and only folder is drawn, then inbox is missing.
+- An application is complete when each of its requests gets the artist's own drawing, at the right
+  size, scale and variant, with no shortening.
+- The ranking credits each icon with the applications that it would complete by itself, and doesn't
+  suppose that the icons above it have been drawn.
 - Loops are reported for every theme that was fetched, even if no request runs into them. A parent
   that wasn't needed isn't checked. A loop counts only if all of its aliases are in effect for one
   variant, with no nearer drawing or alias to override them. It doesn't change the exit code.
@@ -69,8 +60,12 @@ SPEC.md is a short brief, so these were decided here.
   name, and a gzipped one that's damaged, holds anything but an SVG or unpacks to over 16 MiB.
 - An XPM is a file that begins with `/* XPM */`. It isn't converted or saved, and doesn't change the
   exit code.
+- A picture from a server that gives no length is trusted.
 - A preview is marked by its .icon-coverage file. Each run, even an incomplete one, replaces its
   index.html, its drawing-list.txt and the pictures that the program saved, and leaves other files.
   A file counts as such a picture only while its name is the hash of its contents. Links inside it are
   never followed, and a link or a folder where it needs a file stops the run with exit code 1.
+- A picture that I edited inside a preview is my own file. It's never removed, and a run that needs
+  its name saves no page and asks me to move it. The page and drawing-list.txt are always the
+  program's, so edits to those are lost, with no warning.
 - The preview's new files get the permissions that the umask allows, and old ones keep theirs.

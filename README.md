@@ -40,7 +40,8 @@ out. With no `variant`, a request is for light, and a drawing suits both. `paren
 are optional.
 
 A picture's contents decide its format, whatever its name. A gzipped SVG is unpacked, up to 16 MiB.
-An XPM's tile says "XPM, not shown".
+An XPM's tile says "XPM, not shown". If a server gives no length for a picture, it's trusted, so one
+that's cut short is saved with no warning.
 
 ## How a name is resolved
 1. Themes are searched in order: the artist's, then each parent followed by its own ancestors. A
@@ -94,12 +95,13 @@ indexes and requests that have been read, and end at the values that the report 
    Stet's file library, and misses an edit made between the reading and the removal. Only tested: the
    check itself, which compares the file's name with the hash of its contents; links and folders in
    the way, crashes, failing disks and two runs at once.
-7. **No selected picture goes unmentioned.** Only tested.
+7. **A selected picture is shown, marked as an XPM or reported.** This is only tested.
 
 It's also proved that the drawing chosen from an icon's is never for the other variant, that one
 made for the size and scale wins and then the nearest in pixels, and that a tie goes to the larger,
 then the one made for the variant, then the fixed one. The ties after that, how a name is shortened
 and which status is shown are only tested, against the plain model in src/model.tests. Reading JSON,
-telling a picture's format and giving up on a server that has stopped answering are only tested too.
+naming an index's bad entry, telling a picture's format, unpacking it, and giving up on a server that
+has stopped answering are only tested too.
 
 Checked at run time: it connects only to the two servers, and writes only in `--out`.
