@@ -157,6 +157,21 @@ test "a bad command line is refused" {
   })
 }
 
+test "a run that can't start says which argument or file is to blame" {
+  with_servers(command => {
+    themes_url = peer_address("themes")
+    (line, exit_code, culprit) = each<(Text, Int, Text)>(
+      ("{command} --timeout 1s", 1, "applications"),
+      ("../{command}", 2, "THEME"),
+      (command.replace(themes_url, "ftp://127.0.0.1/themes"), 2, "--themes"),
+      ("{command} --timeout 0s", 2, "--timeout"),
+    )
+    if exit_code == 1 { set_peer("apps", :down) }
+    run = run_command(line)
+    expect run.exit_code == exit_code and run.stdout == "" and run.stderr.contains(culprit)
+  })
+}
+
 // ## A bad entry in an index
 
 const bad_size_index = `
