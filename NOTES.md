@@ -12,6 +12,11 @@ None.
 5. A parent theme is fetched only when a request needs it.
 6. The preview never overwrites or removes my own files, whatever a server sends.
 7. A picture that's selected is shown, marked as an XPM, or named under Incomplete.
+8. If I draw a plan's icons as it describes them, and stop after any step, every application named
+   in the steps so far is complete, and those that were complete still are. Where an icon has no
+   warning, that's so for drawings with no variant too.
+9. A plan never has more than N icons, and no application that's still short would fit in what's
+   left of N.
 
 ## Other rules
 - Both servers serve plain JSON files, so any static web server will do.
@@ -41,6 +46,16 @@ None.
   if drawing that name would close both.
 - The list's warning goes by the themes that were read, and no parent is fetched for it. It names
   the alias's own target, even if that's another alias or leads nowhere.
+- In a plan, an application needs the icons under which the drawing list names it. A step completes
+  every application whose last needed icon it adds, and an icon has only the sizes, scales and
+  variants that the steps' applications need. Its warning goes by those variants.
+- An application that's still short isn't counted as needing an icon that's in the plan, even if it
+  wants another size or variant of it.
+- A plan fetches nothing more, and changes neither the rest of the report nor the exit code.
+- `--plan` may be given only once, and its N has to fit in a signed 64-bit integer. `--first` may
+  name an application twice.
+- `--first` is checked as soon as the list of applications has been read, so a name that isn't on
+  it gives exit code 2 even if the theme can't be read. Each such name is given. Nothing is saved.
 - Between drawings that are equally near in size, the larger wins, then one made for the variant,
   then a fixed one over a scalable one. Any tie that's left goes by the drawings' sizes, scales and
   file names.
