@@ -43,8 +43,8 @@ fn list_section(title: Str, items: [Html]) -> Html {
 
 fn suggestion_item(suggestion: Suggestion) -> Html {
   benefit = report.describe_benefit(suggestion)
-  drawings = report.describe_drawings(suggestion)
-  "<li><b>{suggestion.name}</b> {benefit} <small>Draw at {drawings}</small></li>\n"
+  drawings = report.describe_drawings(suggestion.icon)
+  "<li><b>{suggestion.icon.name}</b> {benefit} <small>Draw at {drawings}</small></li>\n"
 }
 
 fn app_section(app: Coverage, lineage: Lineage, shown: Pictures) -> Html {

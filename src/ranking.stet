@@ -8,15 +8,12 @@ import ./names { Id, Name }
 import ./resolve { Request }
 import ./themes { Lineage, Theme }
 
-// An icon to draw. Once it's drawn in all of `forms`, the applications in `completes` are complete.
-// `helps` has every application that it improves, including those.
-pub data Suggestion {
-  name: Name,
-  forms: List<Form> = [],
-  completes: List<Id> = [],
-  helps: List<Id> = [],
-  warning: AliasAtRisk? = none,
-}
+// Once the icon is drawn, the applications in `completes` are complete. `helps` has every
+// application that it improves, including those.
+pub data Suggestion { icon: Icon, completes: List<Id> = [], helps: List<Id> = [] }
+
+// An icon to draw in all of `forms`.
+pub data Icon { name: Name, forms: List<Form> = [], warning: AliasAtRisk? = none }
 
 // An icon's alias in a variant that isn't listed. A drawing with no variant would override it.
 pub data AliasAtRisk { variant: Variant, target: Name }
@@ -25,19 +22,19 @@ pub data AliasAtRisk { variant: Variant, target: Name }
 // then goes by name.
 pub fn rank(apps: [Coverage], lineage: Lineage) -> List<Suggestion> {
   claim every suggestion in result { is_sound(suggestion, apps, lineage) }
-  claim every suggestion in result { is_warned_rightly(suggestion, lineage) }
+  claim every suggestion in result { is_warned_rightly(suggestion.icon, lineage) }
 
   var by_name = Map<Name, Suggestion>()
   for app in apps {
-    invariant every key, each in by_name { each.name == key and is_sound(each, apps, lineage) }
+    invariant every key, each in by_name { each.icon.name == key and is_sound(each, apps, lineage) }
 
     needed = gaps(app, lineage)
 
     // An unknown answer may be hiding another gap.
     is_one_short = needed.size == 1 and app.count(:unknown) == 0
     for name, forms in needed {
-      edit suggestion = by_name.get_or_insert(name, Suggestion { name })
-      suggestion.forms.extend(forms)
+      edit suggestion = by_name.get_or_insert(name, Suggestion { icon: Icon { name } })
+      suggestion.icon.forms.extend(forms)
       suggestion.helps.push(app.id)
       if is_one_short { suggestion.completes.push(app.id) }
     }
@@ -46,16 +43,24 @@ pub fn rank(apps: [Coverage], lineage: Lineage) -> List<Suggestion> {
   var ranked = by_name.values()
   for at, edit suggestion in ranked {
     invariant every each in ranked { is_sound(each, apps, lineage) }
-    invariant every i in 0..at { is_warned_rightly(ranked[i], lineage) }
+    invariant every i in 0..at { is_warned_rightly(ranked[i].icon, lineage) }
 
-    suggestion.forms.sort_by(form => form.sort_key())
-    suggestion.forms.dedup()
-    suggestion.warning = alias_at_risk(suggestion.name, suggestion.forms, lineage)
-    prove is_warned_rightly(suggestion, lineage)
+    suggestion.icon = Icon(suggestion.icon.name, suggestion.icon.forms, lineage)
   }
 
-  ranked.sort_by(each => (-each.completes.size, -each.helps.size, each.name[..]))
+  ranked.sort_by(each => (-each.completes.size, -each.helps.size, each.icon.name[..]))
   ranked
+}
+
+// Sorts the forms, drops any repeats, and adds the warning that they call for.
+pub fn Icon.new(name: Name, wanted: [Form], lineage: Lineage) -> Icon {
+  claim result.name == name and is_warned_rightly(result, lineage)
+  claim every form in wanted { result.forms.has(form) }
+  claim every form in result.forms { wanted.has(form) }
+
+  var forms = wanted.sorted_by(form => form.sort_key())
+  forms.dedup()
+  Icon { name, warning: alias_at_risk(name, forms, lineage), forms }
 }
 
 fn alias_at_risk(name: Name, forms: [Form], lineage: Lineage) -> AliasAtRisk? {
@@ -72,29 +77,28 @@ fn alias_at_risk(name: Name, forms: [Form], lineage: Lineage) -> AliasAtRisk? {
 // Whether each form is wanted under this name, and each application that the suggestion is said to
 // complete lacks nothing else.
 pub spec fn is_sound(suggestion: Suggestion, apps: [Coverage], lineage: Lineage) -> Bool {
-  every form in suggestion.forms { is_wanted(suggestion.name, form, lineage) }
+  every form in suggestion.icon.forms { is_wanted(suggestion.icon.name, form, lineage) }
     and every id in suggestion.completes {
       any app in apps {
-        app.id == id and lacks_only(app, suggestion.name, suggestion.forms, lineage)
+        app.id == id and lacks_only(app, suggestion.icon.name, suggestion.icon.forms, lineage)
       }
     }
 }
 
 // Whether there's a warning just when the name is an alias in a variant that isn't listed, and it
 // gives that alias.
-pub spec fn is_warned_rightly(suggestion: Suggestion, lineage: Lineage) -> Bool {
-  match suggestion.warning {
-    some(alias) => not lists(suggestion, alias.variant)
-      and aliases.look_up(lineage.themes, suggestion.name, alias.variant) == :alias(alias.target)
+pub spec fn is_warned_rightly(icon: Icon, lineage: Lineage) -> Bool {
+  match icon.warning {
+    some(alias) => not lists(icon, alias.variant)
+      and aliases.look_up(lineage.themes, icon.name, alias.variant) == :alias(alias.target)
     none => every variant: Variant {
-      lists(suggestion, variant)
-        or aliases.look_up(lineage.themes, suggestion.name, variant) is not :alias(_)
+      lists(icon, variant) or aliases.look_up(lineage.themes, icon.name, variant) is not :alias(_)
     }
   }
 }
 
-pub spec fn lists(suggestion: Suggestion, variant: Variant) -> Bool {
-  any form in suggestion.forms { form.variant == variant }
+pub spec fn lists(icon: Icon, variant: Variant) -> Bool {
+  any form in icon.forms { form.variant == variant }
 }
 
 pub spec fn is_wanted(name: Name, form: Form, lineage: Lineage) -> Bool {

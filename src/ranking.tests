@@ -13,7 +13,7 @@ fn ranked(contents: [Str], apps: [Str], read_count: Int = 9) -> List<Text> {
     coverage.of(Application { id: Id(words[0]), requests }, lineage)
   })
 
-  rank(covered, lineage).map(each => "{each.name} {each.completes.size}/{each.helps.size}")
+  rank(covered, lineage).map(each => "{each.icon.name} {each.completes.size}/{each.helps.size}")
 }
 
 test "completing an application counts for more than being common" {
@@ -39,8 +39,8 @@ fn complete_ids(apps: [Application], all: [Theme]) -> List<Id> {
 }
 
 fn draw(edit all: List<Theme>, suggestion: Suggestion) {
-  edit drawn = all[0].index.icons.get_or_insert(suggestion.name, [])
-  for form in suggestion.forms {
+  edit drawn = all[0].index.icons.get_or_insert(suggestion.icon.name, [])
+  for form in suggestion.icon.forms {
     drawn.push(Drawing { file: "new", size: form.size, scale: form.scale, variant: form.variant })
   }
 }

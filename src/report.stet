@@ -3,7 +3,7 @@ import unicode
 import ./drawings { Form }
 import ./loops { Loop }
 import ./names { Id }
-import ./ranking { Suggestion }
+import ./ranking { Icon, Suggestion }
 import ./resolve { Status }
 import ./survey { Survey }
 
@@ -50,8 +50,8 @@ fn application_table(found: Survey) -> Text {
 fn drawing_list(suggestions: [Suggestion]) -> List<Text> {
   var lines = List<Text>()
   for at, suggestion in suggestions {
-    lines.push("{at + 1}. {suggestion.name}: {describe_benefit(suggestion)}")
-    lines.push("     draw at {describe_drawings(suggestion)}")
+    lines.push("{at + 1}. {suggestion.icon.name}: {describe_benefit(suggestion)}")
+    lines.push("     draw at {describe_drawings(suggestion.icon)}")
   }
 
   lines
@@ -72,9 +72,9 @@ pub fn describe_benefit(suggestion: Suggestion) -> Text {
 }
 
 // Returns the forms to draw the icon in, and then any warning.
-pub fn describe_drawings(suggestion: Suggestion) -> Text {
-  forms = suggestion.forms.map(form => describe_form(form)).join(", ")
-  alias = suggestion.warning else return forms
+pub fn describe_drawings(icon: Icon) -> Text {
+  forms = icon.forms.map(form => describe_form(form)).join(", ")
+  alias = icon.warning else return forms
   listed = alias.variant.other()
   "{forms} ({listed.name} only: in {alias.variant.name} it's an alias of {alias.target})"
 }
