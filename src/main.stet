@@ -11,6 +11,7 @@ import ./fetch { Server }
 import ./names
 import ./page
 import ./pictures
+import ./plans { Goal, IconLimit }
 import ./preview { InTheWay, NotAPreview }
 import ./report
 import ./survey { CannotStart }
@@ -27,11 +28,18 @@ data Options {
   themes: cli.Setting,  // the server that has the themes
   out: cli.File,  // where to save the preview: a new or empty folder, or an earlier preview
   timeout: Duration = 10s,  // how long to wait for each try at a file
+  plan: IconLimit?,  // plan which icons to draw, if there's time for at most N
 } where timeout > 0s, "--timeout has to be above zero"
 
 Options is cli.Cli {
-  theme as "THEME", apps as "--apps URL", themes as "--themes URL", out as "--out FOLDER"
+  theme as "THEME",
+  apps as "--apps URL",
+  themes as "--themes URL",
+  out as "--out FOLDER",
+  plan as "--plan N"
 }
+
+fn Options.goal(self) -> Goal? { Goal { max_icons: try @plan } }
 
 const exit_failed: u8 = 1
 const exit_incomplete: u8 = 3
@@ -41,7 +49,10 @@ fn connect(url: Url?, timeout: Duration) -> Server? {
 }
 
 fn run(options: Options, app_server: Server, theme_server: Server) -> u8 {
-  var found = survey.run(app_server, theme_server, options.theme) catch CannotStart { message } {
+  goal = options.goal()
+  var found = survey.run(
+    app_server, theme_server, options.theme, goal,
+  ) catch CannotStart { message } {
     return complain(exit_failed, message)
   }
 
@@ -69,6 +80,12 @@ fn complain(exit_code: u8, message: Str) -> u8 {
 
 fn main() -> u8 {
   options = cli.read<Options>(program) catch e { return cli.report(e) }
+
+  // The cli module can only refuse a repeat of every option, and the others may be given again.
+  if Env.args().count(arg => arg.cut('=').0 == "--plan") > 1 {
+    return cli.report(cli.invalid(program, "--plan was given twice"))
+  }
+
   app_server = connect(settings.parse_url(options.apps.setting()), options.timeout)
     else return cli.report(cli.invalid(program, "--apps has to be an http or https URL"))
   theme_server = connect(settings.parse_url(options.themes.setting()), options.timeout)

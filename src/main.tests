@@ -280,6 +280,139 @@ test "a parent's alias gets a warning while it's in effect, and no parent is fet
   })
 }
 
+// ## The plan
+
+// Each application is its id and its requests, such as "mail cut:24:dark save". A request is for 16
+// light unless it says otherwise.
+fn serve_apps(apps: [Str]) {
+  var ids = List<Text>()
+  for app in apps {
+    words = app.words().list()
+    requests = words[1..].map(word => {
+      parts = word.split(':').list()
+      (size, variant) = (parts.get(1) else "16", parts.get(2) else "light")
+      "\{\"name\": \"{parts[0]}\", \"size\": {size}, \"variant\": \"{variant}\"}"
+    })
+
+    ids.push("\"{words[0]}\"")
+    Peers.files["apps/{words[0]}/icons.json"] = "\{\"icons\": [{requests.join(", ")}]}"
+  }
+
+  Peers.files["apps/index.json"] = "\{\"applications\": [{ids.join(", ")}]}"
+}
+
+fn serve_four_apps() {
+  Peers.files["themes/art/index.json"] = `{"icons": {}}`
+  serve_apps(["editor cut save", "files cut open trash:32", "mail cut:24:dark save", "viewer zoom"])
+}
+
+// Returns the report's section, from its heading to just before the drawing list.
+fn plan_in(run: CommandResult) -> Text {
+  rest = run.stdout.cut_text("\n\nPlan:\n").1 else return ""
+  "Plan:\n{rest.cut_text("\n\nDrawing list:\n").0}"
+}
+
+test "a plan completes the applications that need the fewest icons" {
+  with_servers(command => {
+    serve_four_apps()
+    run = run_command("{command} --plan 4")
+    expect run.exit_code == 0 and read_file("out/drawing-list.txt") == run.stdout
+    expect plan_in(run) == """
+      Plan:
+        Draw 3 icons to complete 3 more applications.
+        Step 1 completes viewer
+          zoom: draw at 16 light
+        Step 2 completes editor, mail
+          cut: draw at 16 light, 24 dark
+          save: draw at 16 light
+        files needs 2 more icons
+      """
+
+    expect plan_in(run_command("{command} --plan 2")) == """
+      Plan:
+        Draw 1 icon to complete 1 more application.
+        Step 1 completes viewer
+          zoom: draw at 16 light
+        editor needs 2 more icons
+        mail needs 2 more icons
+        files needs 3 more icons
+      """
+  })
+}
+
+test "a plan with no steps says so, even if there's no drawing list" {
+  with_servers(command => {
+    Peers.files["themes/art/index.json"] = `{"icons": {}}`
+    serve_apps(["files cut open trash:32"])
+    expect plan_in(run_command("{command} --plan 1")) == """
+      Plan:
+        Nothing more can be completed with 1 icon.
+        files needs 3 more icons
+      """
+
+    serve_apps(["clock"])
+    expect plan_in(run_command("{command} --plan 1200"))
+      == "Plan:\n  Nothing more can be completed with 1,200 icons.\n"
+  })
+}
+
+test "an icon in a plan is warned of by the variants on its own line" {
+  with_servers(command => {
+    Peers.files["themes/art/index.json"] =
+      `{"parents": ["base"], "icons": {}, "aliases": {"trash": "bin"}}`
+    Peers.files["themes/base/index.json"] = `
+      {"icons": {"bin": [{"file": "bin.svg", "size": 16, "variant": "light"}]},
+       "aliases": {"bin": "trash"}}
+      `
+    serve_apps(["files bin:16:dark open", "mail bin:32"])
+    run = run_command("{command} --plan 1")
+    expect drawing_list_in(run).contains("helps files\n       draw at 16 dark, 32 light\n")
+    expect plan_in(run) == """
+      Plan:
+        Draw 1 icon to complete 1 more application.
+        Step 1 completes mail
+          bin: draw at 32 light (light only: in dark it's an alias of trash)
+        files needs 1 more icon
+      """
+
+    expect plan_in(run_command("{command} --plan 2")) == """
+      Plan:
+        Draw 2 icons to complete 2 more applications.
+        Step 1 completes mail
+          bin: draw at 16 dark, 32 light
+        Step 2 completes files
+          open: draw at 16 light
+      """
+  })
+}
+
+test "a plan fetches nothing more, and leaves the rest of the report as it was" {
+  with_servers(command => {
+    start = checkpoint()
+    expect run_command(command).stdout == whole_report
+    calls = start.outgoing_calls("GET /").size
+
+    since = checkpoint()
+    run = run_command("{command} --plan 1")
+    stdout = whole_report.replace("Drawing list:", "{plan_in(run)}\n\nDrawing list:")
+    expect run == CommandResult { stdout }
+    expect calls > 0 and since.outgoing_calls("GET /").size == calls
+  })
+}
+
+test "--plan takes one whole number, 1 or more" {
+  with_servers(command => {
+    run = run_command("{command} --plan {each("0", "2.5", "-1", "many", "", "2 --plan=3")}")
+    expect run.exit_code == 2 and run.stdout == "" and run.stderr.contains("--plan")
+  })
+}
+
+test "another option may still be given twice" {
+  with_servers(command => {
+    expect run_command("{command} --timeout 0s --timeout 1s {each("", "--plan 1")}").exit_code == 0
+  })
+}
+
 // ## The preview folder
 
 // Returns the files that the saved page shows, each once.

@@ -123,7 +123,7 @@ pub spec fn ends_at(request: Request, name: Name, lineage: Lineage) -> Bool {
 }
 
 // Returns the icons that the application is known to need, each with its forms.
-fn gaps(app: Coverage, lineage: Lineage) -> Map<Name, List<Form>> {
+pub fn gaps(app: Coverage, lineage: Lineage) -> Map<Name, List<Form>> {
   claim every name, forms in result {
     every form in forms { is_wanted(name, form, lineage) }
   }

@@ -3,6 +3,7 @@ import unicode
 import ./drawings { Form }
 import ./loops { Loop }
 import ./names { Id }
+import ./plans { Plan, Step }
 import ./ranking { Icon, Suggestion }
 import ./resolve { Status }
 import ./survey { Survey }
@@ -12,6 +13,7 @@ pub fn text(found: Survey) -> Text {
   add_section(edit out, "Incomplete", found.problems)
   add_section(edit out, "Applications", application_table(found).lines().map(line => Text(line)))
   add_section(edit out, "Alias loops", found.loops.map(chain => describe_loop(chain)))
+  if found.plan is some(plan) { add_section(edit out, "Plan", plan_lines(plan)) }
   add_section(edit out, "Drawing list", drawing_list(found.suggestions))
   out
 }
@@ -55,6 +57,37 @@ fn drawing_list(suggestions: [Suggestion]) -> List<Text> {
   }
 
   lines
+}
+
+fn plan_lines(plan: Plan) -> List<Text> {
+  var lines: List<Text> = [describe_plan(plan)]
+  for at, step in plan.steps {
+    lines.push(describe_step(at, step))
+    for icon in step.icons {
+      lines.push("  {icon.name}: draw at {describe_drawings(icon)}")
+    }
+  }
+
+  lines + describe_left_out(plan)
+}
+
+pub fn describe_plan(plan: Plan) -> Text {
+  if plan.steps.is_empty() {
+    return "Nothing more can be completed with {plan.max_icons.with_noun("icon")}."
+  }
+
+  completed = plan.steps.sum(step => step.completes.size).with_noun("more application")
+  "Draw {plan.icon_count().with_noun("icon")} to complete {completed}."
+}
+
+pub fn describe_step(at: Size, step: Step) -> Text {
+  "Step {at + 1} completes {list_ids(step.completes)}"
+}
+
+// Returns a line for each application that the plan doesn't complete.
+pub fn describe_left_out(plan: Plan) -> List<Text> {
+  plan.short.map(app => "{app.id} needs {app.lacking.size.with_noun("more icon")}")
+    + plan.unplannable.map(id => "{id} can't be planned, since a file couldn't be read")
 }
 
 // The first name is repeated at the end, as in "a -> b -> a".

@@ -7,6 +7,7 @@ import ./entries
 import ./fetch { Server, Unavailable }
 import ./loops { Loop }
 import ./names { Id, Name }
+import ./plans { Goal, Plan }
 import ./ranking { Suggestion }
 import ./resolve { Request }
 import ./themes { Index, Lineage, Theme }
@@ -19,12 +20,13 @@ pub data Survey {
   suggestions: List<Suggestion>,
   loops: List<Loop>,
   problems: List<Text>,
+  plan: Plan? = none,
 }
 
 // Without the list of applications or the artist's own theme, there's nothing to report.
 pub data CannotStart { message: Text }
 
-pub fn run(app_server: Server, theme_server: Server, theme: Id) -> Survey {
+pub fn run(app_server: Server, theme_server: Server, theme: Id, goal: Goal? = none) -> Survey {
   // These are the only two ways in for a theme, so their claims cover the whole survey.
   claim never uses read_next except [read_own_theme, read_parents]
   claim never uses Lineage.add except [read_own_theme, read_parents]
@@ -38,7 +40,8 @@ pub fn run(app_server: Server, theme_server: Server, theme: Id) -> Survey {
   }
 
   var problems = List<Text>()
-  requested = read_applications(app_server, edit problems)
+  ids = read_directory(app_server)
+  (requested, unread) = read_applications(app_server, ids, edit problems)
   requests = Set.of(requested.flat_map(app => app.requests)).keys()
 
   var lineage = read_own_theme(theme_server, theme)
@@ -48,7 +51,8 @@ pub fn run(app_server: Server, theme_server: Server, theme: Id) -> Survey {
 
   apps = requested.map(app => coverage.of(app, lineage))
   suggestions = ranking.rank(apps, lineage)
-  Survey { theme, loops: loops.find(lineage.themes), lineage, apps, suggestions, problems }
+  plan = goal.map(asked => plans.make(asked, apps, unread, lineage))
+  Survey { theme, loops: loops.find(lineage.themes), lineage, apps, suggestions, problems, plan }
 }
 
 // ## Applications
@@ -61,26 +65,35 @@ fn ListedIcon.request(self) -> Request {
   Request { name: @name, form: Form { size: @size, scale: @scale, variant: @variant } }
 }
 
-// Returns the applications whose lists could be read, sorted by id.
-fn read_applications(server: Server, edit problems: List<Text>) -> List<Application> {
+// Returns the applications' ids, sorted.
+fn read_directory(server: Server) -> List<Id> {
   directory = server.json<Directory>("/index.json").value() catch Unavailable { cause } {
     fail CannotStart { message: "can't read the list of applications: {cause}" }
   }
 
-  ids = Set.of(directory.applications).keys().sorted()
+  Set.of(directory.applications).keys().sorted()
+}
+
+// Returns the applications whose lists could be read, and the ids of the others.
+fn read_applications(
+  server: Server,
+  ids: [Id],
+  edit problems: List<Text>,
+) -> (List<Application>, List<Id>) {
   lists = fetch.each_of(ids, id => server.json<IconList>("/{id}/icons.json"))
 
-  var apps = List<Application>()
+  var apps = List<Application>(), unread = List<Id>()
   for at, fetched in take lists {
     list = fetched.value() catch Unavailable { cause } {
       problems.push("can't read the icons of the application {ids[at]}: {cause}")
+      unread.push(ids[at])
       continue
     }
 
     apps.push(Application { id: ids[at], requests: list.icons.map(icon => icon.request()) })
   }
 
-  apps
+  (apps, unread)
 }
 
 // ## Themes
