@@ -14,7 +14,7 @@ import ./pictures
 import ./plans { Goal, IconLimit }
 import ./preview { InTheWay, NotAPreview }
 import ./report
-import ./survey { CannotStart }
+import ./survey { CannotStart, NotListed }
 
 // Every change to a file goes through `preview.save`, so its claims cover the whole program.
 claim never uses files except [preview.save]
@@ -29,19 +29,24 @@ data Options {
   out: cli.File,  // where to save the preview: a new or empty folder, or an earlier preview
   timeout: Duration = 10s,  // how long to wait for each try at a file
   plan: IconLimit?,  // plan which icons to draw, if there's time for at most N
-} where timeout > 0s, "--timeout has to be above zero"
+  first: List<Text>,  // an application for the plan to complete first
+}
+  where timeout > 0s, "--timeout has to be above zero",
+    first.is_empty() or plan is not none, "--first needs --plan"
 
 Options is cli.Cli {
   theme as "THEME",
   apps as "--apps URL",
   themes as "--themes URL",
   out as "--out FOLDER",
-  plan as "--plan N"
+  plan as "--plan N",
+  first as "--first APP"
 }
 
-fn Options.goal(self) -> Goal? { Goal { max_icons: try @plan } }
+fn Options.goal(self) -> Goal? { Goal { max_icons: try @plan, first: @first } }
 
 const exit_failed: u8 = 1
+const exit_bad_command: u8 = 2
 const exit_incomplete: u8 = 3
 
 fn connect(url: Url?, timeout: Duration) -> Server? {
@@ -49,11 +54,14 @@ fn connect(url: Url?, timeout: Duration) -> Server? {
 }
 
 fn run(options: Options, app_server: Server, theme_server: Server) -> u8 {
-  goal = options.goal()
-  var found = survey.run(
-    app_server, theme_server, options.theme, goal,
-  ) catch CannotStart { message } {
-    return complain(exit_failed, message)
+  var found = survey.run(app_server, theme_server, options.theme, options.goal()) catch e {
+    return match e {
+      CannotStart { message } => complain(exit_failed, message)
+      NotListed { apps } => {
+        quoted = apps.map(app => "\"{app}\"").join(", ")
+        complain(exit_bad_command, "--first: the list of applications doesn't have {quoted}")
+      }
+    }
   }
 
   shown = pictures.download(theme_server, found)

@@ -165,6 +165,8 @@ test "a run that can't start says which argument or file is to blame" {
       ("../{command}", 2, "THEME"),
       (command.replace(themes_url, "ftp://127.0.0.1/themes"), 2, "--themes"),
       ("{command} --timeout 0s", 2, "--timeout"),
+      ("{command} --timeout 1s --plan 4 --first files --first mail", 1, "applications"),
+      ("{command} --first mail", 2, "--first"),
     )
     if exit_code == 1 { set_peer("apps", :down) }
     run = run_command(line)
@@ -382,6 +384,68 @@ test "an icon in a plan is warned of by the variants on its own line" {
           bin: draw at 16 dark, 32 light
         Step 2 completes files
           open: draw at 16 light
+      """
+  })
+}
+
+test "the applications that I name go first, if they fit" {
+  with_servers(command => {
+    serve_four_apps()
+    expect plan_in(run_command("{command} --plan 4 --first files")) == """
+      Plan:
+        Draw 4 icons to complete 3 more applications.
+        Step 1 completes files
+          cut: draw at 16 light, 24 dark
+          open: draw at 16 light
+          trash: draw at 32 light
+        Step 2 completes editor, mail
+          save: draw at 16 light
+        viewer needs 1 more icon
+      """
+
+    expect plan_in(run_command("{command} --plan 2 --first files --first mail")) == """
+      Plan:
+        Draw 2 icons to complete 2 more applications.
+        Step 1 completes editor, mail
+          cut: draw at 16 light, 24 dark
+          save: draw at 16 light
+        viewer needs 1 more icon
+        files needs 2 more icons
+      """
+  })
+}
+
+test "an application that the server doesn't list is named, and nothing is saved" {
+  with_servers(command => {
+    serve_four_apps()
+    if each(false, true) { expect run_command(command).exit_code == 0 }
+    before = main_host().edit_disk(disk => copy disk.files)
+    app = each("flies", "Files", "../files")
+    expect run_command("{command} --plan 4 --first mail --first {app}") == CommandResult {
+      exit_code: 2,
+      stderr: "icon-coverage: --first: the list of applications doesn't have \"{app}\"\n",
+    }
+
+    expect main_host().edit_disk(disk => copy disk.files) == before
+  })
+}
+
+test "an application that depends on an unread file can't be planned, even if I name it" {
+  with_servers(command => {
+    Peers.files["themes/art/index.json"] =
+      `{"parents": ["base"], "icons": {"cut": [{"file": "cut.svg", "size": 16}]}}`
+    serve_apps(["chat", "editor cut", "mail cut:24", "term cut:32 shell"])
+    set_peer_behavior("themes", Behavior { path: "/base", response: :stall })
+    set_peer_behavior("apps", Behavior { path: "/chat", response: :status(500) })
+    run = run_command("{command} --plan 5 --first term --first chat")
+    expect run.exit_code == 3
+    expect plan_in(run) == """
+      Plan:
+        Draw 1 icon to complete 1 more application.
+        Step 1 completes mail
+          cut: draw at 24 light
+        chat can't be planned, since a file couldn't be read
+        term can't be planned, since a file couldn't be read
       """
   })
 }

@@ -3,18 +3,18 @@
 import ./names { Name }
 
 // The icons that one step adds, and the applications that get their last icon from it.
-pub data Round { names: List<Name>, completed: List<Size> }
+pub data Round { names: List<Name>, completed: List<Int> }
 
 pub type Picker {
   pub readonly room: Int,                 // how many more icons fit
   pub readonly lacking: List<Set<Name>>,  // what each application needs beyond the rounds
   pub readonly rounds: List<Round> = [],
-  users: Map<Name, List<Size>>,  // so that a round visits only the applications it helps
+  users: Map<Name, List<Int>>,  // so that a round visits only the applications it helps
 }
 
 // Takes the applications in `first`, and then the one that lacks the fewest icons, until none fits.
 // A tie goes to the earlier application.
-pub fn pick(take needs: List<Set<Name>>, max_icons: Int, first: [Size]) -> Picker {
+pub fn pick(take needs: List<Set<Name>>, max_icons: Int, first: [Int]) -> Picker {
   var picker = Picker(needs, max_icons)
   for app in first {
     if picker.fits(app) { picker.complete(app) }
@@ -25,7 +25,7 @@ pub fn pick(take needs: List<Set<Name>>, max_icons: Int, first: [Size]) -> Picke
 }
 
 fn Picker.new(take needs: List<Set<Name>>, room: Int) -> Picker {
-  var users = Map<Name, List<Size>>()
+  var users = Map<Name, List<Int>>()
   for app, names in needs {
     for name in names { users.get_or_insert(name, []).push(app) }
   }
@@ -33,19 +33,19 @@ fn Picker.new(take needs: List<Set<Name>>, room: Int) -> Picker {
   Picker { room, lacking: needs, users }
 }
 
-fn Picker.fits(self, app: Size) -> Bool { 0 < @lacking[app].size <= @room }
+fn Picker.fits(self, app: Int) -> Bool { 0 < @lacking[app].size <= @room }
 
 // Returns the application that lacks the fewest icons, of those that fit.
-fn Picker.nearest(self) -> Size? {
+fn Picker.nearest(self) -> Int? {
   app = try @lacking.find_min_by(names => (names.is_empty(), names.size))
   if @fits(app) { app } else { none }
 }
 
-fn Picker.complete(edit self, app: Size) {
+fn Picker.complete(edit self, app: Int) {
   require @fits(app)
 
   names = @lacking[app].keys()
-  var completed = List<Size>()
+  var completed = List<Int>()
   for name in names {
     for user in @users[name] {
       @lacking[user].swap_remove(name)

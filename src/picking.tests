@@ -1,5 +1,5 @@
 // Each application is the icons that it needs. A round is written as "a b: 0 2".
-fn picked(apps: [Str], max_icons: Int, first: [Size] = []) -> List<Text> {
+fn picked(apps: [Str], max_icons: Int, first: [Int] = []) -> List<Text> {
   needs = apps.map(words => Set.of(words.words().map(word => Name(word))))
   pick(needs, max_icons, first).rounds.map(round => {
     names = round.names.sorted().map(name => "{name}").join(" ")

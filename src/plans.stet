@@ -8,8 +8,8 @@ import ./themes { Lineage }
 
 pub type IconLimit = Int where 1 <= it
 
-// What the artist asks of a plan.
-pub data Goal { max_icons: IconLimit }
+// What the artist asks of a plan. `first` names the applications to complete before any others.
+pub data Goal { max_icons: IconLimit, first: List<Text> = [] }
 
 // `short` has the applications that the steps leave incomplete, with the nearest first.
 pub data Plan {
@@ -33,7 +33,8 @@ pub fn Plan.icon_count(self) -> Int { @steps.sum(step => step.icons.size) }
 // `unread` has the applications whose lists couldn't be read.
 pub fn make(goal: Goal, apps: [Coverage], unread: [Id], lineage: Lineage) -> Plan {
   candidates = candidates_in(apps, lineage)
-  picked = picking.pick(candidates.map(each => Set.of(each.needs.keys())), goal.max_icons, [])
+  first = goal.first.filter_map(id => candidates.find_where(each => each.id == id))
+  picked = picking.pick(candidates.map(each => Set.of(each.needs.keys())), goal.max_icons, first)
   forms = forms_to_draw(candidates, picked)
   unsure = apps.filter(app => app.count(:unknown) > 0).map(app => app.id)
   Plan {

@@ -26,6 +26,9 @@ pub data Survey {
 // Without the list of applications or the artist's own theme, there's nothing to report.
 pub data CannotStart { message: Text }
 
+// The goal names applications that the server's list doesn't have.
+pub data NotListed { apps: List<Text> }
+
 pub fn run(app_server: Server, theme_server: Server, theme: Id, goal: Goal? = none) -> Survey {
   // These are the only two ways in for a theme, so their claims cover the whole survey.
   claim never uses read_next except [read_own_theme, read_parents]
@@ -41,6 +44,7 @@ pub fn run(app_server: Server, theme_server: Server, theme: Id, goal: Goal? = no
 
   var problems = List<Text>()
   ids = read_directory(app_server)
+  if goal is some(asked) { check_listed(asked.first, ids) }
   (requested, unread) = read_applications(app_server, ids, edit problems)
   requests = Set.of(requested.flat_map(app => app.requests)).keys()
 
@@ -72,6 +76,11 @@ fn read_directory(server: Server) -> List<Id> {
   }
 
   Set.of(directory.applications).keys().sorted()
+}
+
+fn check_listed(wanted: [Text], ids: [Id]) {
+  apps = wanted.filter(app => not ids.any(id => id == app))
+  if not apps.is_empty() { fail NotListed { apps } }
 }
 
 // Returns the applications whose lists could be read, and the ids of the others.
