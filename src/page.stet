@@ -2,7 +2,8 @@
 import markup
 import ./coverage { Answer, Coverage }
 import ./pictures { Pictures }
-import ./ranking { Suggestion }
+import ./plans { Plan }
+import ./ranking { Icon, Suggestion }
 import ./report
 import ./resolve { Pick, Status }
 import ./survey { Survey }
@@ -14,6 +15,7 @@ pub fn render(found: Survey, shown: Pictures) -> Html {
   summary = report.summary(found).map(line => paragraph(line))
   problems = found.problems.map(problem => list_item(problem))
   loops = found.loops.map(chain => list_item(report.describe_loop(chain)))
+  plan: Html = if found.plan is some(made) { plan_section(made) } else { "" }
   suggestions = found.suggestions.map(suggestion => suggestion_item(suggestion))
   apps = found.apps.map(app => app_section(app, found.lineage, shown))
   """
@@ -27,7 +29,7 @@ pub fn render(found: Survey, shown: Pictures) -> Html {
     {summary}
     {list_section("Incomplete", problems)}
     {list_section("Alias loops", loops)}
-    {list_section("Drawing list", suggestions)}
+    {plan}{list_section("Drawing list", suggestions)}
     {apps}
     </html>
 
@@ -39,6 +41,23 @@ fn list_item(text: Str) -> Html { "<li>{text}</li>\n" }
 
 fn list_section(title: Str, items: [Html]) -> Html {
   if items.is_empty() { "" } else { "<h2>{title}</h2><ol>\n{items}</ol>" }
+}
+
+// The steps have their numbers in their words, so the list shows none of its own.
+fn plan_section(plan: Plan) -> Html {
+  var items = List<Html>()
+  for at, step in plan.steps {
+    icons = step.icons.map(icon => icon_item(icon))
+    items.push("<li>{report.describe_step(at, step)}<ul>\n{icons}</ul></li>\n")
+  }
+
+  items.append(report.describe_left_out(plan).map(line => list_item(line)))
+  summary = paragraph(report.describe_plan(plan))
+  "<h2>Plan</h2>{summary}\n<ol style='list-style: none'>\n{items}</ol>\n"
+}
+
+fn icon_item(icon: Icon) -> Html {
+  "<li><b>{icon.name}</b>: draw at {report.describe_drawings(icon)}</li>\n"
 }
 
 fn suggestion_item(suggestion: Suggestion) -> Html {

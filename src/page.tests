@@ -4,14 +4,25 @@ import ./drawings { Form }
 import ./helpers { lineage_of, themes_of }
 import ./names { Name }
 import ./pictures { Source }
+import ./plans { Goal }
 import ./resolve { Request }
 
-fn page_for(contents: [Str], name: Str) -> Text {
+fn page_for(contents: [Str], name: Str, goal: Goal? = none) -> Text {
   lineage = lineage_of(themes_of(contents))
   request = Request { name: Name(name), form: Form { size: 24, scale: 2, variant: :dark } }
   apps: List<Coverage> = [coverage.of(Application { id: "<app>", requests: [request] }, lineage)]
   suggestions = ranking.rank(apps, lineage)
-  found = Survey { theme: "t0", lineage, apps, suggestions, loops: [["x", "y"]], problems: [] }
+  plan = goal.map(asked => plans.make(asked, apps, ["<chat>"], lineage))
+  found = Survey {
+    theme: "t0",
+    lineage,
+    apps,
+    suggestions,
+    loops: [["x", "y"]],
+    problems: [],
+    plan,
+  }
+
   file_names: Map<Source, Text> = Map.of_pairs([(Source { theme: "t1", file: "b" }, "0f.svg")])
   render(found, Pictures { file_names }).text()
 }
@@ -32,4 +43,20 @@ test "a picture that didn't come isn't called missing" {
 test "names are escaped" {
   html = page_for([""], "<script>")
   expect not html.contains("<script>") and not html.contains("<app>")
+}
+
+test "a plan comes just before the drawing list, escaped, and changes nothing else" {
+  section = """
+    <h2>Plan</h2><p>Draw 1 icon to complete 1 more application.</p>
+    <ol style='list-style: none'>
+    <li>Step 1 completes &lt;app&gt;<ul>
+    <li><b>&lt;i&gt;</b>: draw at 24@2x dark</li>
+    </ul></li>
+    <li>&lt;chat&gt; can&#39;t be planned, since a file couldn&#39;t be read</li>
+    </ol>
+
+    """
+  heading = "<h2>Drawing list</h2>"
+  expect page_for([""], "<i>", Goal { max_icons: 1 })
+    == page_for([""], "<i>").replace(heading, "{section}{heading}")
 }
