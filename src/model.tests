@@ -1,8 +1,10 @@
 // A slow, plain version of the rules in README.md and NOTES.md, for tests to compare with. It
 // shares the program's types, and has to share none of its logic.
+import ./coverage { Application }
 import ./drawings { Drawing, Form, Variant }
 import ./helpers { Word }
 import ./names { Id, Name }
+import ./plans { Goal }
 import ./resolve { Outcome, Pick, Request, Status }
 import ./themes { Theme }
 import ./worlds { World }
@@ -155,6 +157,99 @@ pub fn warning_for(all: [Theme], name: Name, listed: [Variant]) -> Text? {
   nearest = all[try nearest_to_know(all, name, other)]
   if has_drawing(nearest, name, other) { return none }
   "{only.name} only: in {other.name} it's an alias of {nearest.index.aliases[name]}"
+}
+
+// Returns the name that the request's aliases end at, or the first of the loop that they reach.
+fn listed_name(all: [Theme], request: Request) -> Name {
+  var name: Name = request.name, met = List<Name>()
+  for _ in 0..2 * Word.all.size {
+    at = nearest_to_know(all, name, request.form.variant) else return name
+    if has_drawing(all[at], name, request.form.variant) { return name }
+    name = all[at].index.aliases[name]
+    met.push(name)
+  }
+
+  met.last_items(Word.all.size).min() else panic("it went round a loop")
+}
+
+// ## The plan
+
+// `gaps` has each request that isn't the artist's own, under its name in the drawing list.
+data Needy { id: Id, gaps: List<(Name, Form)> }
+
+fn Needy.beyond(self, icons: [Name]) -> List<Name> {
+  Set.of(@gaps.map(gap => gap.0)).keys().filter(name => not icons.has(name)).sorted()
+}
+
+fn Needy.fits(self, icons: [Name], goal: Goal) -> Bool {
+  not @beyond(icons).is_empty() and icons.size + @beyond(icons).size <= goal.max_icons
+}
+
+fn Search.has(self, request: Request, status: Status) -> Bool {
+  status_of(@outcome(request), request.form) == status
+}
+
+fn Search.is_unsure(self, app: Application) -> Bool {
+  app.requests.any(request => @has(request, :unknown))
+}
+
+fn counted(count: Int, noun: Str) -> Text {
+  if count == 1 { "1 {noun}" } else { "{count} {noun}s" }
+}
+
+fn icon_line(all: [Theme], name: Name, done: [Needy]) -> Text {
+  wanted = done.flat_map(app => app.gaps).filter(gap => gap.0 == name).map(gap => gap.1)
+  forms = Set.of(wanted).keys().sorted_by(form => (form.size, form.scale, form.variant is :dark))
+  written = forms.map(form => "{form.size}@{form.scale}x {form.variant.name}".replace("@1x", ""))
+  line = "{name}: draw at {written.join(", ")}"
+  warning = warning_for(all, name, forms.map(form => form.variant)) else return line
+  "{line} ({warning})"
+}
+
+// Returns the lines of the report's section, without their indentation.
+pub fn plan(world: World, goal: Goal) -> List<Text> {
+  found = search(world)
+  apps = world.apps.filter(app => not found.is_unsure(app)).sorted_by(app => app.id).map(app => {
+    unmet = app.requests.filter(request => not found.has(request, :own))
+    Needy { id: app.id, gaps: unmet.map(each => (listed_name(found.known, each), each.form)) }
+  })
+
+  // Each of `stages` has all the icons so far.
+  var icons = List<Name>(), stages: List<List<Name>> = [[]], asked = goal.first.reversed()
+  loop {
+    fitting = apps.filter(app => app.fits(icons, goal))
+    next = match asked.pop() {
+      some(id) => fitting.first_where(app => app.id == id) else continue
+      none => fitting.min_by(app => (app.beyond(icons).size, app.id)) else break
+    }
+
+    icons.append(next.beyond(icons))
+    stages.push(icons)
+  }
+
+  done = apps.filter(app => not app.gaps.is_empty() and app.beyond(icons).is_empty())
+  var lines: List<Text> = if icons.is_empty() {
+    ["Nothing more can be completed with {counted(goal.max_icons, "icon")}."]
+  } else {
+    ["Draw {counted(icons.size, "icon")} to complete {counted(done.size, "more application")}."]
+  }
+
+  for step in 1..stages.size {
+    (before, after) = (stages[step - 1], stages[step])
+    ended = done.filter(app => app.beyond(after).is_empty() and not app.beyond(before).is_empty())
+    lines.push("Step {step} completes {ended.map(app => "{app.id}").join(", ")}")
+    for name in after[before.size..] { lines.push(icon_line(found.known, name, done)) }
+  }
+
+  for count in 1..=Word.all.size {
+    for app in apps.filter(each => each.beyond(icons).size == count) {
+      lines.push("{app.id} needs {counted(count, "more icon")}")
+    }
+  }
+
+  unsure = world.apps.filter(app => found.is_unsure(app)).map(app => app.id)
+  lines + (unsure + world.lost).sorted()
+    .map(id => "{id} can't be planned, since a file couldn't be read")
 }
 
 // ## Alias loops

@@ -11,6 +11,7 @@ import ./model
 import ./names { Id, Name }
 import ./page
 import ./pictures
+import ./plans { Goal }
 import ./report
 import ./resolve { Request }
 import ./survey { Survey }
@@ -27,10 +28,10 @@ fn for_some_worlds(seed: u32, check: fn(World, edit Rng)) {
 // `asked` has the themes whose indexes were asked for, without the retries.
 data Run { found: Survey, asked: List<Text>, text: Text, html: Text }
 
-fn run(world: World) -> Run {
+fn run(world: World, goal: Goal? = none) -> Run {
   var http = web.FakeHttp { by_url: replies_of(world) }
   (apps, themes) = (Server("https://apps.example", 1s), Server("https://themes.example", 1s))
-  found = with Http = edit http { survey.run(apps, themes, "t0") }
+  found = with Http = edit http { survey.run(apps, themes, "t0", goal) }
   var asked = http.sent.filter_map(sent => {
     Text(try (try sent.url.strip_prefix("https://themes.example/")).strip_suffix("/index.json"))
   })
@@ -43,7 +44,7 @@ fn run(world: World) -> Run {
 // A picture is labeled with its path on the server.
 fn replies_of(world: World) -> Map<Text, web.SendResult> {
   var replies = Map<Text, web.SendResult>()
-  ids = json.encode(world.apps.map(app => app.id))
+  ids = json.encode(world.apps.map(app => app.id) + world.lost)
   replies["https://apps.example/index.json"] = web.reply(200, "\{\"applications\": {ids}}")
   for app in world.apps {
     icons = app.requests.map(request => as_json(request)).join(", ")
@@ -274,5 +275,89 @@ test "the drawing list is ranked, and the page has the same one" (seed: u32) {
     })
 
     expect done.page_section("Drawing list") == items
+  })
+}
+
+// ## The plan
+
+fn for_some_plans(seed: u32, check: fn(World, Goal, edit Rng)) {
+  var rng = random.new(seed)
+  for _ in 0..3 {
+    world = worlds.busy_world(edit rng)
+    goal = worlds.random_goal(edit rng)
+    check(world, goal, edit rng)
+  }
+}
+
+// Returns the words of the page's plan, a line at a time.
+fn Run.page_plan(self) -> List<Text> {
+  rest = @html.cut_text("<h2>Plan</h2>").1 else return []
+  words = rest.cut_text("</ol>").0.split('<').map(part => part.cut('>').1 else "").join("")
+  words.replace("&#39;", "'").lines().filter(line => line != "").map(line => Text(line))
+}
+
+test "the report and the page have the model's plan, in any order of the files' contents" (
+  seed: u32,
+) {
+  for_some_plans(seed, (world, goal, edit rng) => {
+    (done, expected) = (run(world.shuffled(edit rng), goal), model.plan(world, goal))
+    expect done.section("Plan") == expected
+    expect done.page_plan() == expected
+  })
+}
+
+// A step of the plan, as read back from the report.
+data Step { completes: List<Text>, icons: List<Entry> = [] }
+
+fn Run.steps(self) -> List<Step> {
+  var steps = List<Step>()
+  for line in @section("Plan") {
+    if line.starts_with("Step ") {
+      steps.push(Step { completes: listed_after("completes ", line) })
+    }
+
+    (name, some(rest)) = line.cut(':') else continue
+    (forms, warning) = rest.cut_text(" (")
+    steps[steps.size - 1].icons.push(Entry {
+      name: Name(name),
+      completes: [],
+      others: [],
+      drawings: listed_after("draw at ", forms).map(form => drawing_for(form)),
+      warning: warning.map(words => Text(words)),
+    })
+  }
+
+  steps
+}
+
+test "after any step of a plan, what it has named is complete, and so is all that was" (seed: u32) {
+  for_some_plans(seed, (world, goal, edit rng) => {
+    first = run(world, goal)
+    var promised = first.apps_where(app => app.is_complete()), drawn = List<Entry>()
+    for step in first.steps() {
+      for icon in step.icons {
+        is_for_both = icon.warning is none and rng.chance(0.5)
+        for_both = icon.drawings.map(drawing => Drawing { ..drawing, variant: none })
+        drawn.push(if is_for_both { Entry { ..icon, drawings: for_both } } else { icon })
+      }
+
+      promised.extend(step.completes)
+      expect run(with_drawn(world, drawn)).apps_where(app => app.is_complete()).has_all(promised)
+    }
+  })
+}
+
+test "a plan keeps to its limit, and by the drawing list, nothing else would fit" (seed: u32) {
+  for_some_plans(seed, (world, goal, edit _rng) => {
+    done = run(world, goal)
+    planned = done.steps().flat_map(step => step.icons).map(icon => icon.name)
+    expect planned.size <= goal.max_icons and Set.of(planned).size == planned.size
+
+    completed = done.steps().flat_map(step => step.completes)
+    left = done.drawing_list().filter(entry => not planned.has(entry.name))
+    for app in done.apps_where(each => not each.is_complete() and each.count(:unknown) == 0) {
+      lacking = left.count(entry => entry.completes.has(app) or entry.others.has(app))
+      expect completed.has(app) or planned.size + lacking > goal.max_icons
+    }
   })
 }

@@ -5,6 +5,7 @@ import ./coverage { Application }
 import ./drawings { Drawing, Form, IconSize, Variant }
 import ./helpers { Word }
 import ./names { FilePath, Id, Name }
+import ./plans { Goal }
 import ./resolve { Request }
 import ./themes { Index, Theme }
 
@@ -75,7 +76,8 @@ pub fn random_family(edit rng: Rng, count: Size) -> List<Theme> {
 }
 
 // All that the two servers hold. The artist's theme is t0, and the index of `silent` times out.
-pub data World { themes: List<Theme>, silent: Id?, apps: List<Application> }
+// The applications in `lost` are listed, but their own lists can't be read.
+pub data World { themes: List<Theme>, silent: Id?, apps: List<Application>, lost: List<Id> = [] }
 
 pub fn random_world(edit rng: Rng) -> World {
   World {
@@ -85,6 +87,28 @@ pub fn random_world(edit rng: Rng) -> World {
       id: Id("app{at}"),
       requests: List.filled_by(rng.below(4), _ => random_request(edit rng)),
     }),
+  }
+}
+
+// Its applications share many icons, and aliases often differ between the variants.
+pub fn busy_world(edit rng: Rng) -> World {
+  var world = random_world(edit rng)
+  crowded = rng.below(3)
+  world.themes[crowded].index = crowded_index(edit rng, world.themes[crowded].index.parents)
+  world.apps = List.filled_by(7, at => Application {
+    id: Id("app{at}"),
+    requests: List.filled_by(rng.between(1, 4), _ => random_request(edit rng)),
+  })
+
+  if rng.chance(0.3) { world.lost.push(world.apps.remove(rng.below(7)).id) }
+  world
+}
+
+// It's for a `busy_world`.
+pub fn random_goal(edit rng: Rng) -> Goal {
+  Goal {
+    max_icons: rng.between(1, 5),
+    first: List.filled_by(rng.below(4), _ => "app{rng.below(7)}"),
   }
 }
 
