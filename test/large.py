@@ -1,6 +1,6 @@
 #!/usr/bin/env python3
-"""Runs the built program on a whole desktop's worth of icons, against a server that hangs, and on the
-largest gzipped SVG."""
+"""Runs the built program on a whole desktop's worth of icons, against a server that hangs, on the
+largest gzipped SVG, and on a plan for 1,000 applications."""
 import gzip
 import json
 import os
@@ -104,3 +104,38 @@ assert packed.returncode == 3, packed.stderr
 assert packed.stdout.count("can't read") == 1 and "the picture art/16/2.svg: " in packed.stdout
 [saved] = os.listdir("out/pictures")
 assert saved.endswith(".svg") and open(f"out/pictures/{saved}", "rb").read() == largest
+
+
+def timed(*options):
+    """Returns the run's processor time, which a slow disk doesn't disturb, and its report."""
+    start = os.times()
+    done = run(*options)
+    assert done.returncode == 0, done.stderr
+    end = os.times()
+    seconds = end.children_user + end.children_system - start.children_user - start.children_system
+    return seconds, done.stdout
+
+
+# Planning for every application takes no longer than the rest of the run. Each shares all but one
+# of its icons with the one before, or else none. Nothing is drawn, so the rest has little to do.
+PLANNED_APPS = 1_000
+files["/apps/index.json"] = {"applications": [f"app{n:03}" for n in range(PLANNED_APPS)]}
+files["/themes/art/index.json"] = {"icons": {}}
+for stride in (1, REQUESTS_PER_APP):
+    for n in range(PLANNED_APPS):
+        icons = [{"name": f"icon{n * stride + i}", "size": 16} for i in range(REQUESTS_PER_APP)]
+        files[f"/apps/app{n:03}/icons.json"] = json.dumps({"icons": icons}).encode()
+    total = (PLANNED_APPS - 1) * stride + REQUESTS_PER_APP
+
+    # The best of three turns each, since the machine may be busy.
+    turns = [(timed(), timed("--plan", str(total))) for _ in range(3)]
+    rest, report = min(turn[0] for turn in turns)
+    whole, planned = min(turn[1] for turn in turns)
+    assert whole - rest <= rest, (stride, whole, rest)
+
+    before, after = planned.split("Plan:\n")
+    plan, after = after.split("\n\n")
+    assert before + after == report
+    assert plan.startswith(f"  Draw {total:,} icons to complete 1,000 more applications.\n")
+    assert "  Step 1000 completes app999\n" in plan and plan.count(": draw at 16 light") == total
+    assert open("out/index.html").read().count(": draw at 16 light") == total
