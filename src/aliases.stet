@@ -122,25 +122,97 @@ proof fn entry_ignores_order(a: [Theme], b: [Theme], name: Name, variant: Varian
   prove every i in 0..a.size { a[i].index.aliases.get(name) == b[i].index.aliases.get(name) }
 }
 
-// A path that ends in a drawing shares no name with a trail that loops.
-pub proof fn never_joins_loop(
+// Whether each name is an alias of the next, and the last is an alias of the first.
+pub spec fn is_ring(lineage: [Theme], variant: Variant, ring: [Name]) -> Bool {
+  ring.size > 0
+    and is_path(lineage, ring[0], variant, ring)
+    and look_up(lineage, ring[ring.size - 1], variant) == :alias(ring[0])
+}
+
+// Whether the name isn't an alias, or is the alphabetically first of a loop.
+pub spec fn is_end(lineage: [Theme], name: Name, variant: Variant) -> Bool {
+  opaque
+  look_up(lineage, name, variant) is not :alias(_) or any ring: List<Name> {
+    is_ring(lineage, variant, ring) and ring.has(name) and every each in ring { name <= each }
+  }
+}
+
+pub proof fn first_is_end(lineage: [Theme], variant: Variant, ring: List<Name>, first: Name) {
+  require is_ring(lineage, variant, ring), ring.has(first), every name in ring { first <= name }
+
+  claim is_end(lineage, first, variant)
+}
+
+// A path that goes on past an end never meets another.
+pub proof fn has_one_end(lineage: [Theme], name: Name, variant: Variant, path: [Name], at: Int) {
+  require is_path(lineage, name, variant, path), 0 <= at < path.size - 1
+  require is_end(lineage, path[path.size - 1], variant)
+
+  claim not is_end(lineage, path[at], variant)
+
+  (early, last) = (path[at], path[path.size - 1])
+  prove look_up(lineage, early, variant) == :alias(path[at + 1])
+  prove every ring: List<Name> {
+    if is_ring(lineage, variant, ring) and ring.has(early) { ring.has(last) and last <= early }
+  } by {
+    stays_in_ring(lineage, variant, ring, path, at, path.size - 1)
+    ring_goes_on(lineage, variant, ring, last)
+    prove every other: List<Name> {
+      if is_ring(lineage, variant, other) and other.has(last) { other.has(early) }
+    } by {
+      rings_agree(lineage, variant, ring, other, last, early)
+    }
+  }
+}
+
+proof fn ring_goes_on(lineage: [Theme], variant: Variant, ring: [Name], name: Name) {
+  require is_ring(lineage, variant, ring), ring.has(name)
+
+  claim look_up(lineage, name, variant) is :alias(target) and ring.has(target)
+
+  if ring.find(name) is some(at) and at + 1 < ring.size {
+    prove look_up(lineage, name, variant) == :alias(ring[at + 1])
+  }
+}
+
+proof fn stays_in_ring(
   lineage: [Theme],
   variant: Variant,
-  name: Name,
+  ring: [Name],
   path: [Name],
-  other: Name,
-  trail: Trail,
-  at: Int,
+  from: Int,
+  to: Int,
 ) {
-  require is_path(lineage, name, variant, path), 0 <= at < path.size
-  require look_up(lineage, path[path.size - 1], variant) is :drawn(_)
-  require is_trail(lineage, other, variant, trail), trail.end is :alias(_)
-  decreases path.size - at
+  require 0 <= from <= to < path.size, is_path(lineage, path[0], variant, path)
+  require is_ring(lineage, variant, ring), ring.has(path[from])
+  decreases to - from
 
-  claim not trail.names.has(path[at])
+  claim ring.has(path[to])
 
-  if at + 1 < path.size {
-    never_joins_loop(lineage, variant, name, path, other, trail, at + 1)
+  if from < to {
+    stays_in_ring(lineage, variant, ring, path, from, to - 1)
+    ring_goes_on(lineage, variant, ring, path[to - 1])
+  }
+}
+
+// Two rings that share one name share them all.
+proof fn rings_agree(
+  lineage: [Theme],
+  variant: Variant,
+  a: [Name],
+  b: [Name],
+  common: Name,
+  name: Name,
+) {
+  require is_ring(lineage, variant, a), is_ring(lineage, variant, b)
+  require a.has(common), b.has(common), a.has(name)
+
+  claim b.has(name)
+
+  if a.find(common) is some(from) and a.find(name) is some(to) {
+    stays_in_ring(lineage, variant, b, a, from, a.size - 1)
+    ring_goes_on(lineage, variant, b, a[a.size - 1])
+    stays_in_ring(lineage, variant, b, a, 0, to)
   }
 }
 

@@ -97,6 +97,15 @@ pub spec fn is_warned_rightly(icon: Icon, lineage: Lineage) -> Bool {
   }
 }
 
+pub spec fn is_fit_to_draw(icon: Icon, lineage: Lineage) -> Bool {
+  is_warned_rightly(icon, lineage)
+    and every form in icon.forms { is_wanted(icon.name, form, lineage) }
+}
+
+pub spec fn closes(icon: Icon, request: Request, lineage: Lineage) -> Bool {
+  ends_at(request, icon.name, lineage) and icon.forms.has(request.form)
+}
+
 pub spec fn lists(icon: Icon, variant: Variant) -> Bool {
   any form in icon.forms { form.variant == variant }
 }
@@ -112,13 +121,13 @@ pub spec fn lacks_only(app: Coverage, name: Name, forms: [Form], lineage: Lineag
   }
 }
 
-// Whether the request's aliases end at this name, or pass it and never end.
+// Whether the request's aliases end at this name, or reach a loop whose first name it is.
 pub spec fn ends_at(request: Request, name: Name, lineage: Lineage) -> Bool {
   opaque
   any trail: aliases.Trail {
     aliases.is_trail(lineage.themes, request.name, request.form.variant, trail)
       and trail.names.has(name)
-      and (trail.end is :alias(_) or trail.names.last() == name)
+      and aliases.is_end(lineage.themes, name, request.form.variant)
   }
 }
 
@@ -158,5 +167,8 @@ fn name_to_draw(request: Request, lineage: Lineage) -> Name {
   trail = aliases.follow(lineage.themes, request.name, request.form.variant)
   :alias(repeated) = trail.end else return trail.last_name()
   start = trail.names.find(repeated) else panic("a trail that ends in an alias has its target")
-  trail.names[start..].min_by(name => name[..]) else panic("a loop has a name")
+  ring = trail.names[start..]
+  first = ring.min_by(name => name[..]) else panic("a loop has a name")
+  proof aliases.first_is_end(lineage.themes, request.form.variant, ring, first)
+  first
 }
