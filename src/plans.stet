@@ -1,4 +1,6 @@
 // A plan: which icons to draw, and in what order, when there's time for only so many.
+part proofs/plans
+
 import ./coverage { Coverage }
 import ./drawings { Form }
 import ./names { Id, Name }
@@ -32,25 +34,104 @@ pub fn Plan.icon_count(self) -> Int { @steps.sum(step => step.icons.size) }
 
 // `unread` has the applications whose lists couldn't be read.
 pub fn make(goal: Goal, apps: [Coverage], unread: [Id], lineage: Lineage) -> Plan {
+  claim is_sound(result.steps, apps, lineage)
+  claim result.steps.sum(step => step.icons.size) <= goal.max_icons
+
+  // No application is left out if it can be planned and would fit.
+  claim every app in apps {
+    if can_be_planned(app) {
+      any step in result.steps { step.completes.has(app.id) }
+        or any each in result.short { is_out_of_reach(app, each, result.steps, goal, lineage) }
+    }
+  }
+
   candidates = candidates_in(apps, lineage)
   first = goal.first.filter_map(id => candidates.find_where(each => each.id == id))
-  picked = picking.pick(candidates.map(each => Set.of(each.needs.keys())), goal.max_icons, first)
+  needs = candidates.map(each => Set.of(each.needs.keys()))
+  picked = picking.pick(needs, goal.max_icons, first)
   forms = forms_to_draw(candidates, picked)
+  steps = picked.rounds.map(round => step_for(round, candidates, forms, lineage))
+  short = shortfalls(candidates, picked)
+  proof steps_are_sound(candidates, needs, picked, forms, steps, goal, apps, lineage)
+  proof nothing_else_fits(candidates, needs, picked, forms, steps, short, goal, apps, lineage)
+
   unsure = apps.filter(app => app.count(:unknown) > 0).map(app => app.id)
-  Plan {
-    max_icons: goal.max_icons,
-    steps: picked.rounds.map(round => step_for(round, candidates, forms, lineage)),
-    short: shortfalls(candidates, picked),
-    unplannable: (unsure + unread).sorted(),
+  Plan { max_icons: goal.max_icons, steps, short, unplannable: (unsure + unread).sorted() }
+}
+
+// Whether each icon is wanted as it's described, and each application that a step is said to
+// complete lacks nothing but the icons so far.
+pub spec fn is_sound(steps: [Step], apps: [Coverage], lineage: Lineage) -> Bool {
+  every at, step in steps {
+    every icon in step.icons { ranking.is_fit_to_draw(icon, lineage) }
+      and every id in step.completes { is_done(id, apps, steps, at + 1, lineage) }
   }
+}
+
+pub spec fn is_done(id: Id, apps: [Coverage], steps: [Step], count: Int, lineage: Lineage) -> Bool {
+  opaque
+  any app in apps { app.id == id and is_covered(app, steps, count, lineage) }
+}
+
+// Whether the first `count` steps close every one of the application's gaps.
+pub spec fn is_covered(app: Coverage, steps: [Step], count: Int, lineage: Lineage) -> Bool {
+  every answer in app.answers {
+    answer.status() is :own or any at, step in steps {
+      at < count and any icon in step.icons { ranking.closes(icon, answer.request, lineage) }
+    }
+  }
+}
+
+pub spec fn can_be_planned(app: Coverage) -> Bool {
+  any answer in app.answers { answer.status() is not :own }
+    and every answer in app.answers { answer.status() is not :unknown }
+}
+
+// Whether the application needs each of these icons, no step has one, and they wouldn't all fit.
+pub spec fn is_out_of_reach(
+  app: Coverage,
+  shortfall: Shortfall,
+  steps: [Step],
+  goal: Goal,
+  lineage: Lineage,
+) -> Bool {
+  shortfall.id == app.id
+    and steps.sum(step => step.icons.size) + shortfall.lacking.size > goal.max_icons
+    and every name in shortfall.lacking {
+      ranking.is_needed(name, app, lineage) and every step in steps {
+        every icon in step.icons { icon.name != name }
+      }
+    }
 }
 
 // They're sorted by id, which settles the picker's ties.
 fn candidates_in(apps: [Coverage], lineage: Lineage) -> List<Candidate> {
+  claim every each in result {
+    any app in apps { describes(each, app, lineage) }
+  }
+
+  claim every app in apps {
+    if can_be_planned(app) {
+      any each in result { describes(each, app, lineage) }
+    }
+  }
+
   var candidates = List<Candidate>()
-  for app in apps {
+  for at, app in apps {
+    invariant every each in candidates {
+      any other in apps { describes(each, other, lineage) }
+    }
+
+    invariant every i in 0..at {
+      if can_be_planned(apps[i]) {
+        any each in candidates { describes(each, apps[i], lineage) }
+      }
+    }
+
     if app.is_complete() or app.count(:unknown) > 0 { continue }
-    candidates.push(Candidate { id: app.id, needs: ranking.gaps(app, lineage) })
+    candidate = Candidate { id: app.id, needs: ranking.gaps(app, lineage) }
+    prove describes(candidate, app, lineage)
+    candidates.push(candidate)
   }
 
   candidates.sort_by(each => each.id[..])
@@ -59,13 +140,46 @@ fn candidates_in(apps: [Coverage], lineage: Lineage) -> List<Candidate> {
 
 // An icon is drawn once, so it gets the forms that later steps need as well.
 fn forms_to_draw(candidates: [Candidate], picked: Picker) -> Map<Name, List<Form>> {
+  require picked.lacking.size == candidates.size
+
+  claim every at, candidate in candidates {
+    if picked.lacking[at].is_empty() { is_within(candidate.needs, result) }
+  }
+
+  claim are_from(result, candidates)
+
   var forms = Map<Name, List<Form>>()
   for at, candidate in candidates {
-    if not picked.lacking[at].is_empty() { continue }
-    for name, needed in candidate.needs { forms.get_or_insert(name, []).extend(needed) }
+    invariant every i in 0..at {
+      if picked.lacking[i].is_empty() { is_within(candidates[i].needs, forms) }
+    }
+
+    invariant are_from(forms, candidates)
+
+    if picked.lacking[at].is_empty() { add_forms(edit forms, candidate.needs) }
   }
 
   forms
+}
+
+fn add_forms(edit forms: Map<Name, List<Form>>, more: Map<Name, List<Form>>) {
+  claim every name: Name {
+    every form: Form {
+      has_form(forms, name, form) == (has_form(old forms, name, form) or has_form(more, name, form))
+    }
+  }
+
+  for name, needed in more {
+    invariant every each: Name {
+      every form: Form {
+        has_form(forms, each, form)
+          == (has_form(old forms, each, form)
+            or (has_form(more, each, form) and not _rest.has(each)))
+      }
+    }
+
+    forms.get_or_insert(name, []).extend(needed)
+  }
 }
 
 fn step_for(
@@ -74,6 +188,8 @@ fn step_for(
   forms: Map<Name, List<Form>>,
   lineage: Lineage,
 ) -> Step {
+  claim is_step_for(result, round, candidates, forms, lineage)
+
   Step {
     completes: round.completed.map(at => candidates[at].id).sorted(),
     icons: round.names.sorted().map(name => Icon(name, forms[name], lineage)),
@@ -81,8 +197,22 @@ fn step_for(
 }
 
 fn shortfalls(candidates: [Candidate], picked: Picker) -> List<Shortfall> {
+  require picked.lacking.size == candidates.size
+
+  claim every at, lacking in picked.lacking {
+    lacking.is_empty() or any each in result {
+      each.id == candidates[at].id and identical(each.lacking, lacking)
+    }
+  }
+
   var short = List<Shortfall>()
   for at, lacking in picked.lacking {
+    invariant every i in 0..at {
+      picked.lacking[i].is_empty() or any each in short {
+        each.id == candidates[i].id and identical(each.lacking, picked.lacking[i])
+      }
+    }
+
     if not lacking.is_empty() { short.push(Shortfall { id: candidates[at].id, lacking }) }
   }
 

@@ -137,6 +137,7 @@ pub fn gaps(app: Coverage, lineage: Lineage) -> Map<Name, List<Form>> {
     every form in forms { is_wanted(name, form, lineage) }
   }
 
+  claim every name, _ in result { is_needed(name, app, lineage) }
   claim every answer in app.answers { is_listed(answer, result, lineage) }
 
   var needed = Map<Name, List<Form>>()
@@ -153,7 +154,13 @@ pub fn gaps(app: Coverage, lineage: Lineage) -> Map<Name, List<Form>> {
   needed
 }
 
-spec fn is_listed(answer: Answer, needed: Map<Name, List<Form>>, lineage: Lineage) -> Bool {
+pub spec fn is_needed(name: Name, app: Coverage, lineage: Lineage) -> Bool {
+  any answer in app.answers {
+    answer.status() is not :own and ends_at(answer.request, name, lineage)
+  }
+}
+
+pub spec fn is_listed(answer: Answer, needed: Map<Name, List<Form>>, lineage: Lineage) -> Bool {
   answer.status() is :own | :unknown or any name, forms in needed {
     ends_at(answer.request, name, lineage) and forms.has(answer.request.form)
   }

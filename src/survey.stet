@@ -42,6 +42,12 @@ pub fn run(app_server: Server, theme_server: Server, theme: Id, goal: Goal? = no
       and result.loops == loops.find(result.lineage.themes)
   }
 
+  claim if succeeds and goal is some(asked) {
+    result.plan is some(plan) and any unread: List<Id> {
+      identical(plan, plans.make(asked, result.apps, unread, result.lineage))
+    }
+  }
+
   var problems = List<Text>()
   ids = read_directory(app_server)
   if goal is some(asked) { check_listed(asked.first, ids) }
