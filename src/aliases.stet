@@ -169,10 +169,6 @@ proof fn ring_goes_on(lineage: [Theme], variant: Variant, ring: [Name], name: Na
   require is_ring(lineage, variant, ring), ring.has(name)
 
   claim look_up(lineage, name, variant) is :alias(target) and ring.has(target)
-
-  if ring.find(name) is some(at) and at + 1 < ring.size {
-    prove look_up(lineage, name, variant) == :alias(ring[at + 1])
-  }
 }
 
 proof fn stays_in_ring(
@@ -189,10 +185,7 @@ proof fn stays_in_ring(
 
   claim ring.has(path[to])
 
-  if from < to {
-    stays_in_ring(lineage, variant, ring, path, from, to - 1)
-    ring_goes_on(lineage, variant, ring, path[to - 1])
-  }
+  if from < to { stays_in_ring(lineage, variant, ring, path, from, to - 1) }
 }
 
 // Two rings that share one name share them all.
@@ -211,7 +204,6 @@ proof fn rings_agree(
 
   if a.find(common) is some(from) and a.find(name) is some(to) {
     stays_in_ring(lineage, variant, b, a, from, a.size - 1)
-    ring_goes_on(lineage, variant, b, a[a.size - 1])
     stays_in_ring(lineage, variant, b, a, 0, to)
   }
 }

@@ -143,6 +143,7 @@ fn Picker.complete(edit self, app: Int) {
   @rounds.push(Round { names, completed })
 }
 
+// Whether each application has lost just these names, and `completed` has those that were emptied.
 spec fn is_round(before: [Set<Name>], names: [Name], completed: [Int], after: [Set<Name>]) -> Bool {
   after.size == before.size
     and every app in 0..before.size {

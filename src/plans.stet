@@ -118,10 +118,6 @@ fn candidates_in(apps: [Coverage], lineage: Lineage) -> List<Candidate> {
 
   var candidates = List<Candidate>()
   for at, app in apps {
-    invariant every each in candidates {
-      any other in apps { describes(each, other, lineage) }
-    }
-
     invariant every i in 0..at {
       if can_be_planned(apps[i]) {
         any each in candidates { describes(each, apps[i], lineage) }
@@ -150,12 +146,6 @@ fn forms_to_draw(candidates: [Candidate], picked: Picker) -> Map<Name, List<Form
 
   var forms = Map<Name, List<Form>>()
   for at, candidate in candidates {
-    invariant every i in 0..at {
-      if picked.lacking[i].is_empty() { is_within(candidates[i].needs, forms) }
-    }
-
-    invariant are_from(forms, candidates)
-
     if picked.lacking[at].is_empty() { add_forms(edit forms, candidate.needs) }
   }
 

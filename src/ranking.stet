@@ -41,9 +41,8 @@ pub fn rank(apps: [Coverage], lineage: Lineage) -> List<Suggestion> {
   }
 
   var ranked = by_name.values()
-  for at, edit suggestion in ranked {
+  for edit suggestion in ranked {
     invariant every each in ranked { is_sound(each, apps, lineage) }
-    invariant every i in 0..at { is_warned_rightly(ranked[i].icon, lineage) }
 
     suggestion.icon = Icon(suggestion.icon.name, suggestion.icon.forms, lineage)
   }

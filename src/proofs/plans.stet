@@ -66,6 +66,7 @@ spec fn are_from(forms: Map<Name, List<Form>>, candidates: [Candidate]) -> Bool 
   }
 }
 
+// Whether the candidate's needs are this application's gaps.
 spec fn describes(candidate: Candidate, app: Coverage, lineage: Lineage) -> Bool {
   opaque
   candidate.id == app.id
@@ -82,6 +83,7 @@ spec fn is_icon_for(icon: Icon, forms: Map<Name, List<Form>>, lineage: Lineage) 
     and every form: Form { icon.forms.has(form) == has_form(forms, icon.name, form) }
 }
 
+// Whether the step has the round's icons, each with its forms, and the round's applications.
 spec fn is_step_for(
   step: Step,
   round: Round,
@@ -123,6 +125,7 @@ spec fn are_steps_for(
     }
 }
 
+// A round completes an application only once all its icons are picked, and each has its forms.
 proof fn steps_are_sound(
   candidates: [Candidate],
   needs: [Set<Name>],
@@ -201,14 +204,6 @@ proof fn picked_is_drawn(
   require picking.is_picked(picked.rounds, count, name)
 
   claim has_icon(steps, count, name)
-
-  prove every at, round in picked.rounds {
-    if round.names.has(name) {
-      any icon in steps[at].icons { icon.name == name }
-    }
-  } by {
-    prove is_step_for(steps[at], round, candidates, forms, lineage)
-  }
 }
 
 proof fn gaps_are_covered(
@@ -236,6 +231,7 @@ proof fn gaps_are_covered(
   }
 }
 
+// A candidate that lacks nothing is in a round, and any other lacks more than there's room for.
 proof fn nothing_else_fits(
   candidates: [Candidate],
   needs: [Set<Name>],
@@ -282,8 +278,6 @@ proof fn nothing_else_fits(
     if describes(candidate, app, lineage) {
       if picked.lacking[at].is_empty() {
         prove any name, _ in candidate.needs { needs[at].has(name) }
-        prove any round in picked.rounds { round.completed.has(at) }
-        prove any step in steps { step.completes.has(app.id) }
       } else {
         prove every name in picked.lacking[at] { ranking.is_needed(name, app, lineage) }
         prove every name in picked.lacking[at] {
@@ -291,8 +285,6 @@ proof fn nothing_else_fits(
             every icon in step.icons { icon.name != name }
           }
         }
-
-        prove any each in short { is_out_of_reach(app, each, steps, goal, lineage) }
       }
     }
   }

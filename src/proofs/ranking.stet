@@ -113,7 +113,6 @@ proof fn gap_is_closed(
   claim resolve.resolve(after, request).status(request.form) is :own
 
   variant = request.form.variant
-  prove aliases.is_end(before.themes, icon.name, variant)
   prove every trail: aliases.Trail {
     if aliases.is_trail(before.themes, request.name, variant, trail)
         and trail.names.has(icon.name) {
