@@ -62,6 +62,32 @@ variant would override that alias. So its line ends with a warning, in the repor
 
     draw at 32 light (light only: in dark it's an alias of folder)
 
+## Planning for only so many icons
+`--plan N` adds a plan of at most N icons to the report and the page, just before the drawing list.
+An icon counts once, however many sizes it needs. For the demo, `--plan 2` gives:
+
+    Plan:
+      Draw 1 icon to complete 2 more applications.
+      Step 1 completes editor, viewer
+        document-save: draw at 24@2x dark, 32 light
+      mail needs 2 more icons
+
+Each step adds all the icons that one application still needs, and only if they all fit:
+
+1. Applications that you name by `--first APP` go in the order given. One is passed over if it
+   doesn't fit, can't be planned or needs nothing more. An APP that the server doesn't list is a bad
+   command line.
+2. Then comes the application that needs the fewest more icons, with a tie going to the first by
+   name, until none fits.
+
+**This doesn't always find the best possible plan.** If viewer needs one icon, and editor and mail
+both need the same two others, then `--plan 2` completes only viewer. `--first mail` would complete
+both of the others.
+
+An icon's line has what the applications of all the steps need of it, and any warning goes by that
+line. You can stop after any step. An application can't be planned if it has an unknown request, or
+its list couldn't be read.
+
 ## What's proved, and what's tested
 The numbers are those of the rules in NOTES.md. The proofs cover calls that return. They start from
 indexes and requests that have been read, and end at the values that the report is written from.
@@ -96,6 +122,16 @@ indexes and requests that have been read, and end at the values that the report 
    check itself, which compares the file's name with the hash of its contents; links and folders in
    the way, crashes, failing disks and two runs at once.
 7. **A selected picture is shown, marked as an XPM or reported.** This is only tested.
+8. **A plan keeps its promise after any step.** Proved: if the artist adds drawings that cover the
+   lines of the steps so far, then each application that those steps name is complete, and so is
+   each that was complete before. As in rule 4, they may have no variant unless the icon has a
+   warning, and parents may be unread. Only tested: that a step names every application that it
+   completes, that an icon comes once and has no needless sizes, and the wording.
+9. **A plan keeps to N, and nothing else would fit.** Proved: it has at most N icons. Each incomplete
+   application that can be planned is either named in a step, or is listed as short and needs more
+   icons beyond the plan than are left of N. Only tested: which application goes next, `--first`,
+   the counts that are shown, the order of the lines, and the list of those that can't be planned.
+   So is the speed: planning for 1,000 applications takes less time than the rest of their run.
 
 It's also proved that the drawing chosen from an icon's is never for the other variant, that one
 made for the size and scale wins and then the nearest in pixels, and that a tie goes to the larger,
