@@ -127,10 +127,13 @@ for stride in (1, REQUESTS_PER_APP):
         files[f"/apps/app{n:03}/icons.json"] = json.dumps({"icons": icons}).encode()
     total = (PLANNED_APPS - 1) * stride + REQUESTS_PER_APP
 
-    # The best of three turns each, since the machine may be busy.
-    turns = [(timed(), timed("--plan", str(total))) for _ in range(3)]
-    rest, report = min(turn[0] for turn in turns)
-    whole, planned = min(turn[1] for turn in turns)
+    # One run's time varies by a third, so this adds up five turns.
+    rest = whole = 0
+    for _ in range(5):
+        seconds, report = timed()
+        rest += seconds
+        seconds, planned = timed("--plan", str(total))
+        whole += seconds
     assert whole - rest <= rest, (stride, whole, rest)
 
     before, after = planned.split("Plan:\n")
