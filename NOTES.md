@@ -1,7 +1,10 @@
 # Notes
 
 ## Open questions
-None.
+- Should `--top` be allowed to hide alias loops, or pictures that couldn't be read? Its ticket cuts
+  every section, but doesn't mention rules 3 and 7, which that would break. So for now the rules
+  win: Alias loops is never cut, and Incomplete names every such picture. A theme with many of
+  either still gives a long report.
 
 ## Rules that must always hold
 1. The same indexes always select the same icon, whatever order they arrive in.
@@ -17,6 +20,9 @@ None.
    warning, that's so for drawings with no variant too.
 9. A plan never has more than N icons, and no application that's still short would fit in what's
    left of N.
+10. With `--top`, each entry that I see is exactly as it is without it, and the entries shown and the
+    "more" add up to the whole section.
+11. `--top` changes neither what's fetched, nor which icons are planned, nor the exit code.
 
 ## Other rules
 - Both servers serve plain JSON files, so any static web server will do.
@@ -38,8 +44,8 @@ None.
   No theme, such as hicolor, is a parent unless an index lists it.
 - The search stops at the first parent that can't be read. Unknown requests stay off the drawing
   list, and no icon is said to complete an application that has one.
-- An application whose list can't be read is named, and is left out of the counts. One that requests
-  nothing is complete.
+- An application whose list can't be read is named, unless `--top` cuts its line, and is left out of
+  the counts. One that requests nothing is complete.
 - The drawing list gives the name that a request's aliases end at, or a loop's first name in
   alphabetical order. It doesn't suggest adding aliases.
 - A name that's an alias in just one variant has its two variants' gaps counted as two icons, even
@@ -52,10 +58,12 @@ None.
 - An application that's still short isn't counted as needing an icon that's in the plan, even if it
   wants another size or variant of it.
 - A plan fetches nothing more, and changes neither the rest of the report nor the exit code.
-- `--plan` may be given only once, and its N has to fit in a signed 64-bit integer. `--first` may
-  name an application twice.
+- `--plan` and `--top` may each be given only once, and N has to fit in a signed 64-bit integer.
+  `--first` may name an application twice.
 - `--first` is checked as soon as the list of applications has been read, so a name that isn't on
   it gives exit code 2 even if the theme can't be read. Each such name is given. Nothing is saved.
+- With `--top N`, Incomplete has its first N entries and then every other picture that couldn't be
+  read. Its last line counts the applications and the parent that were left out, if there are any.
 - Between drawings that are equally near in size, the larger wins, then one made for the variant,
   then a fixed one over a scalable one. Any tie that's left goes by the drawings' sizes, scales and
   file names.
