@@ -54,7 +54,7 @@ fn connect(url: Url?, timeout: Duration) -> Server? {
 }
 
 fn run(options: Options, app_server: Server, theme_server: Server) -> u8 {
-  var found = survey.run(app_server, theme_server, options.theme, options.goal()) catch e {
+  found = survey.run(app_server, theme_server, options.theme, options.goal()) catch e {
     return match e {
       CannotStart { message } => complain(exit_failed, message)
       NotListed { apps } => {
@@ -65,9 +65,7 @@ fn run(options: Options, app_server: Server, theme_server: Server) -> u8 {
   }
 
   shown = pictures.download(theme_server, found)
-  found.problems.extend(shown.problems)
-
-  text = report.text(found)
+  text = report.text(found, shown)
   preview.save(options.out.path(), shown.contents, page.render(found, shown).text(), text) catch e {
     return complain(exit_failed, match e {
       NotAPreview(_) => "{options.out} has files in it, and isn't an earlier preview"
@@ -78,7 +76,7 @@ fn run(options: Options, app_server: Server, theme_server: Server) -> u8 {
 
   io.write_stdout(text) catch e { return complain(exit_failed, "can't print the report: {e}") }
 
-  if found.problems.is_empty() { return 0 }
+  if found.problems.is_empty() and shown.problems.is_empty() { return 0 }
   complain(exit_incomplete, "the report is incomplete, since some files couldn't be read")
 }
 

@@ -574,6 +574,7 @@ test "a picture that doesn't come is reported, and doesn't change what's selecte
     run = run_command(command)
     expect run.exit_code == 3 and run.stdout.contains("can't read the picture base/as.svg: ")
     expect run.stdout.cut_text("Applications:").1 == whole_report.cut_text("Applications:").1
+    expect (read_file("out/index.html") else "").contains("read the picture base/as.svg: ")
     expect shown_pictures() == first_pictures[..1]
   })
 }

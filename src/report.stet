@@ -3,14 +3,15 @@ import unicode
 import ./drawings { Form }
 import ./loops { Loop }
 import ./names { Id }
+import ./pictures { Pictures }
 import ./plans { Plan, Step }
 import ./ranking { Icon, Suggestion }
 import ./resolve { Status }
 import ./survey { Survey }
 
-pub fn text(found: Survey) -> Text {
+pub fn text(found: Survey, shown: Pictures) -> Text {
   var out = "{summary(found).join("\n")}\n"
-  add_section(edit out, "Incomplete", found.problems)
+  add_section(edit out, "Incomplete", problems(found, shown))
   add_section(edit out, "Applications", application_table(found).lines().map(line => Text(line)))
   add_section(edit out, "Alias loops", found.loops.map(chain => describe_loop(chain)))
   if found.plan is some(plan) { add_section(edit out, "Plan", plan_lines(plan)) }
@@ -38,6 +39,9 @@ pub fn summary(found: Survey) -> List<Text> {
 
   lines
 }
+
+// Returns a line for each file that couldn't be read.
+pub fn problems(found: Survey, shown: Pictures) -> List<Text> { found.problems + shown.problems }
 
 fn application_table(found: Survey) -> Text {
   if found.apps.is_empty() { return "" }
