@@ -7,6 +7,7 @@ import client
 import io
 import settings
 import system
+import ./excerpts { EntryLimit }
 import ./fetch { Server }
 import ./names
 import ./page
@@ -30,6 +31,7 @@ data Options {
   timeout: Duration = 10s,  // how long to wait for each try at a file
   plan: IconLimit?,  // plan which icons to draw, if there's time for at most N
   first: List<Text>,  // an application for the plan to complete first
+  top: EntryLimit?,  // show only each section's first N entries, but all loops and unread pictures
 }
   where timeout > 0s, "--timeout has to be above zero",
     first.is_empty() or plan is not none, "--first needs --plan"
@@ -40,7 +42,8 @@ Options is cli.Cli {
   themes as "--themes URL",
   out as "--out FOLDER",
   plan as "--plan N",
-  first as "--first APP"
+  first as "--first APP",
+  top as "--top N"
 }
 
 fn Options.goal(self) -> Goal? { Goal { max_icons: try @plan, first: @first } }
@@ -65,7 +68,7 @@ fn run(options: Options, app_server: Server, theme_server: Server) -> u8 {
   }
 
   shown = pictures.download(theme_server, found)
-  text = report.text(found, shown)
+  text = report.text(found, shown, options.top)
   preview.save(options.out.path(), shown.contents, page.render(found, shown).text(), text) catch e {
     return complain(exit_failed, match e {
       NotAPreview(_) => "{options.out} has files in it, and isn't an earlier preview"
@@ -88,8 +91,10 @@ fn main() -> u8 {
   options = cli.read<Options>(program) catch e { return cli.report(e) }
 
   // The cli module can only refuse a repeat of every option, and the others may be given again.
-  if Env.args().count(arg => arg.cut('=').0 == "--plan") > 1 {
-    return cli.report(cli.invalid(program, "--plan was given twice"))
+  for option in ["--plan", "--top"] {
+    if Env.args().count(arg => arg.cut('=').0 == option) > 1 {
+      return cli.report(cli.invalid(program, "{option} was given twice"))
+    }
   }
 
   app_server = connect(settings.parse_url(options.apps.setting()), options.timeout)

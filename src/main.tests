@@ -477,6 +477,150 @@ test "another option may still be given twice" {
   })
 }
 
+// ## The top of the report
+
+test "--top shows each section's first entries, and counts the others" {
+  with_servers(command => {
+    serve_four_apps()
+    stdout = """
+      art completes 0 of 4 applications.
+      Themes searched: art
+
+      Applications:
+                own  wrong size  generic  borrowed  missing  unknown
+        editor    0           0        0         0        2        0
+        files     0           0        0         0        3        0
+        and 2 more
+
+      Drawing list:
+        1. zoom: completes viewer
+             draw at 16 light
+        2. cut: helps editor, files, mail
+             draw at 16 light, 24 dark
+        and 3 more
+
+      """
+    expect run_command("{command} --top 2") == CommandResult { stdout }
+    expect read_file("out/drawing-list.txt") == stdout
+  })
+}
+
+test "a section with no more than N entries is whole" {
+  with_servers(command => {
+    serve_four_apps()
+    whole = run_command(command)
+    last = "  5. trash: helps files\n       draw at 32 light\n"
+    expect whole.stdout.contains("  4. open: helps files\n       draw at 16 light\n{last}")
+    expect run_command("{command} --top 4").stdout == whole.stdout.replace(last, "  and 1 more\n")
+    expect run_command("{command} --top {each(5, Int.max_value())}") == whole
+  })
+}
+
+test "a hidden row still sets the width of the table's columns" {
+  with_servers(command => {
+    serve_apps(["ed", "spreadsheet"])
+    expect run_command("{command} --top 1").stdout.contains("""
+      Applications:
+                     own  wrong size  generic  borrowed  missing  unknown
+        ed             0           0        0         0        0        0
+        and 1 more
+
+      """)
+  })
+}
+
+test "--top cuts only the lines after a plan's steps" {
+  with_servers(command => {
+    serve_four_apps()
+    expect plan_in(run_command("{command} --plan 2 --top 1")) == """
+      Plan:
+        Draw 1 icon to complete 1 more application.
+        Step 1 completes viewer
+          zoom: draw at 16 light
+        editor needs 2 more icons
+        and 2 more
+      """
+  })
+}
+
+test "applications that are short and those that can't be planned are counted together" {
+  with_servers(command => {
+    serve_four_apps()
+    Peers.files["apps/index.json"] =
+      `{"applications": ["editor", "files", "mail", "viewer", "chat"]}`
+    set_peer_behavior("apps", Behavior { path: "/chat", response: :status(500) })
+    run = run_command("{command} --plan 4 --top 1")
+    expect run.exit_code == 3
+    expect run.stdout == """
+      art completes 0 of 4 applications.
+      Themes searched: art
+
+      Incomplete:
+        can't read the icons of the application chat: the server responded with status 500
+
+      Applications:
+                own  wrong size  generic  borrowed  missing  unknown
+        editor    0           0        0         0        2        0
+        and 3 more
+
+      Plan:
+        Draw 3 icons to complete 3 more applications.
+        Step 1 completes viewer
+          zoom: draw at 16 light
+        Step 2 completes editor, mail
+          cut: draw at 16 light, 24 dark
+          save: draw at 16 light
+        files needs 2 more icons
+        and 1 more
+
+      Drawing list:
+        1. zoom: completes viewer
+             draw at 16 light
+        and 4 more
+
+      """
+  })
+}
+
+test "--top hides no alias loop" {
+  with_servers(command => {
+    Peers.files["themes/art/index.json"] =
+      `{"icons": {}, "aliases": {"a": "a", "b": "c", "c": "b"}}`
+    run = run_command("{command} --top 1")
+    expect run.stdout.contains("\nAlias loops:\n  a -> a\n  b -> c -> b\n\n")
+  })
+}
+
+test "--top cuts Incomplete, but hides no picture that couldn't be read" {
+  with_servers(command => {
+    Peers.files["apps/index.json"] = `{"applications": ["a", "b", "c", "mail"]}`
+    for path in first_pictures { Peers.files[path] = "<html>" }
+    whole = problems_in(run_command(command))
+    expect whole.size == 5 and whole[3..].all(line => line.starts_with("can't read the picture "))
+
+    top = each(1..=5)
+    run = run_command("{command} --top {top}")
+    expected = if top < 3 { whole[..top] + whole[3..] + ["and {3 - top} more"] } else { whole }
+    expect run.exit_code == 3 and problems_in(run) == expected
+  })
+}
+
+test "--top takes one whole number, 1 or more" {
+  with_servers(command => {
+    value = each("0", "ten", "2.5", "-1", "", "3 --top 5", "3 --top=3", "9223372036854775808")
+    run = run_command("{command} --top {value}")
+    expect run.exit_code == 2 and run.stdout == "" and run.stderr.contains("--top")
+  })
+}
+
+test "with --top, a run that can't list the applications still fails" {
+  with_servers(command => {
+    set_peer_behavior("apps", Behavior { path: "/index.json", response: :drop })
+    run = run_command("{command} --timeout 1s --top 10")
+    expect run.exit_code == 1 and run.stdout == "" and run.stderr.contains("applications")
+  })
+}
+
 // ## The preview folder
 
 // Returns the files that the saved page shows, each once.

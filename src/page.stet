@@ -13,7 +13,7 @@ const style: Html = embed "style.html"
 
 pub fn render(found: Survey, shown: Pictures) -> Html {
   summary = report.summary(found).map(line => paragraph(line))
-  problems = report.problems(found, shown).map(problem => list_item(problem))
+  problems = report.problems(found, shown, none).shown.map(problem => list_item(problem))
   loops = found.loops.map(chain => list_item(report.describe_loop(chain)))
   plan: Html = if found.plan is some(made) { plan_section(made) } else { "" }
   suggestions = found.suggestions.map(suggestion => suggestion_item(suggestion))

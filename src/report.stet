@@ -1,6 +1,7 @@
 // The survey in words, and as a plain text report.
 import unicode
 import ./drawings { Form }
+import ./excerpts { EntryLimit, Excerpt }
 import ./loops { Loop }
 import ./names { Id }
 import ./pictures { Pictures }
@@ -9,13 +10,15 @@ import ./ranking { Icon, Suggestion }
 import ./resolve { Status }
 import ./survey { Survey }
 
-pub fn text(found: Survey, shown: Pictures) -> Text {
+pub fn text(found: Survey, shown: Pictures, top: EntryLimit?) -> Text {
   var out = "{summary(found).join("\n")}\n"
-  add_section(edit out, "Incomplete", problems(found, shown))
-  add_section(edit out, "Applications", application_table(found).lines().map(line => Text(line)))
+  add_section(edit out, "Incomplete", with_more(problems(found, shown, top)))
+  add_section(edit out, "Applications", application_table(found, top))
+
+  // `top` doesn't apply here, since every loop has to be reported.
   add_section(edit out, "Alias loops", found.loops.map(chain => describe_loop(chain)))
-  if found.plan is some(plan) { add_section(edit out, "Plan", plan_lines(plan)) }
-  add_section(edit out, "Drawing list", drawing_list(found.suggestions))
+  if found.plan is some(plan) { add_section(edit out, "Plan", plan_lines(plan, top)) }
+  add_section(edit out, "Drawing list", drawing_list(found.suggestions, top))
   out
 }
 
@@ -24,6 +27,14 @@ fn add_section(edit out: Text, title: Str, lines: [Text]) {
   out.add("\n{title}:\n")
   for line in lines { out.add("  {line}\n") }
 }
+
+fn with_more(take excerpt: Excerpt<Text>) -> List<Text> {
+  var lines = take excerpt.shown
+  if excerpt.more > 0 { lines.push(describe_more(excerpt.more)) }
+  lines
+}
+
+pub fn describe_more(count: Size) -> Text { "and {count.with_commas()} more" }
 
 // Returns the lines that head a report.
 pub fn summary(found: Survey) -> List<Text> {
@@ -40,30 +51,42 @@ pub fn summary(found: Survey) -> List<Text> {
   lines
 }
 
-// Returns a line for each file that couldn't be read.
-pub fn problems(found: Survey, shown: Pictures) -> List<Text> { found.problems + shown.problems }
+// Says which files couldn't be read. `top` never hides a picture, since a selected one that isn't
+// shown or marked has to be named.
+pub fn problems(found: Survey, shown: Pictures, top: EntryLimit?) -> Excerpt<Text> {
+  var excerpt = excerpts.of(found.problems, top)
+  excerpt.shown.extend(shown.problems)
+  excerpt
+}
 
-fn application_table(found: Survey) -> Text {
-  if found.apps.is_empty() { return "" }
+// The whole table is laid out before it's cut, so that its columns keep their widths.
+fn application_table(found: Survey, top: EntryLimit?) -> List<Text> {
+  if found.apps.is_empty() { return [] }
   var rows: List<List<Text>> = [[""] + Status.all.map(status => Text(status.label))]
   for app in found.apps {
     rows.push(["{app.id}"] + Status.all.map(status => "{app.count(status)}"))
   }
 
-  unicode.format_table(rows, [unicode.Align.left] + Status.all.map(_ => unicode.Align.right))
+  alignments = [unicode.Align.left] + Status.all.map(_ => unicode.Align.right)
+  var lines = unicode.format_table(rows, alignments).lines().map(line => Text(line))
+  entries = lines.split_off(1)
+  lines + with_more(excerpts.of(entries, top))
 }
 
-fn drawing_list(suggestions: [Suggestion]) -> List<Text> {
-  var lines = List<Text>()
+// An icon's two lines are one entry, so the second carries all of its own indentation.
+fn drawing_list(suggestions: [Suggestion], top: EntryLimit?) -> List<Text> {
+  var entries = List<Text>()
   for at, suggestion in suggestions {
-    lines.push("{at + 1}. {suggestion.icon.name}: {describe_benefit(suggestion)}")
-    lines.push("     draw at {describe_drawings(suggestion.icon)}")
+    entries.push("""
+      {at + 1}. {suggestion.icon.name}: {describe_benefit(suggestion)}
+             draw at {describe_drawings(suggestion.icon)}
+      """)
   }
 
-  lines
+  with_more(excerpts.of(entries, top))
 }
 
-fn plan_lines(plan: Plan) -> List<Text> {
+fn plan_lines(plan: Plan, top: EntryLimit?) -> List<Text> {
   var lines: List<Text> = [describe_plan(plan)]
   for at, step in plan.steps {
     lines.push(describe_step(at, step))
@@ -72,7 +95,7 @@ fn plan_lines(plan: Plan) -> List<Text> {
     }
   }
 
-  lines + describe_left_out(plan)
+  lines + with_more(excerpts.of(describe_left_out(plan), top))
 }
 
 pub fn describe_plan(plan: Plan) -> Text {

@@ -38,7 +38,8 @@ fn run(world: World, goal: Goal? = none) -> Run {
 
   asked.dedup()
   shown = with Http = edit http { pictures.download(themes, found) }
-  Run { asked, text: report.text(found, shown), html: page.render(found, shown).text(), found }
+  text = report.text(found, shown, none)
+  Run { asked, text, html: page.render(found, shown).text(), found }
 }
 
 // A picture is labeled with its path on the server.

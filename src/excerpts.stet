@@ -1,0 +1,13 @@
+// The top of a list, for a report that would be too long to read.
+
+pub type EntryLimit = Int where 1 <= it
+
+// `more` counts the entries that aren't shown.
+pub data Excerpt<T> { shown: List<T>, more: Size }
+
+// With no limit, it shows every entry.
+pub fn of<T>(take entries: List<T>, top: EntryLimit?) -> Excerpt<T> {
+  total = entries.size
+  if top is some(limit) { entries.truncate(limit) }
+  Excerpt { more: total - entries.size, shown: entries }
+}
