@@ -11,3 +11,7 @@ pub fn of<T>(take entries: List<T>, top: EntryLimit?) -> Excerpt<T> {
   if top is some(limit) { entries.truncate(limit) }
   Excerpt { more: total - entries.size, shown: entries }
 }
+
+pub fn Excerpt.map<T, U>(self, change: fn(T) -> U) -> Excerpt<U> {
+  Excerpt { shown: @shown.map(change), more: @more }
+}

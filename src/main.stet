@@ -69,7 +69,8 @@ fn run(options: Options, app_server: Server, theme_server: Server) -> u8 {
 
   shown = pictures.download(theme_server, found)
   text = report.text(found, shown, options.top)
-  preview.save(options.out.path(), shown.contents, page.render(found, shown).text(), text) catch e {
+  html = page.render(found, shown, options.top).text()
+  preview.save(options.out.path(), shown.contents, html, text) catch e {
     return complain(exit_failed, match e {
       NotAPreview(_) => "{options.out} has files in it, and isn't an earlier preview"
       InTheWay(other) => "{other.path} isn't the picture that belongs there, so move or remove it"

@@ -479,6 +479,17 @@ test "another option may still be given twice" {
 
 // ## The top of the report
 
+fn saved_page() -> Text { read_file("out/index.html") else panic("no page was saved") }
+
+// Returns the lines of one of the page's lists.
+fn page_list(title: Str) -> List<Text> {
+  rest = saved_page().cut_text("<h2>{title}</h2>").1 else return []
+  rest.cut_text("</ol>").0.lines().map(line => Text(line)).filter(line => line.starts_with("<li"))
+}
+
+// Returns the page's last line for a list that was cut. It has no number in front of it.
+fn more_item(count: Int) -> Text { "<li style='list-style: none'>and {count} more</li>" }
+
 test "--top shows each section's first entries, and counts the others" {
   with_servers(command => {
     serve_four_apps()
@@ -502,6 +513,13 @@ test "--top shows each section's first entries, and counts the others" {
       """
     expect run_command("{command} --top 2") == CommandResult { stdout }
     expect read_file("out/drawing-list.txt") == stdout
+    expect page_list("Drawing list") == [
+      "<li><b>zoom</b> completes viewer <small>Draw at 16 light</small></li>",
+      "<li><b>cut</b> helps editor, files, mail <small>Draw at 16 light, 24 dark</small></li>",
+      more_item(3),
+    ]
+
+    expect saved_page().count("<figure ") == 8 and saved_page().count("<div class='tiles'>") == 4
   })
 }
 
@@ -509,10 +527,14 @@ test "a section with no more than N entries is whole" {
   with_servers(command => {
     serve_four_apps()
     whole = run_command(command)
+    (page_was, icons) = (saved_page(), page_list("Drawing list"))
     last = "  5. trash: helps files\n       draw at 32 light\n"
     expect whole.stdout.contains("  4. open: helps files\n       draw at 16 light\n{last}")
     expect run_command("{command} --top 4").stdout == whole.stdout.replace(last, "  and 1 more\n")
+    expect page_list("Drawing list") == icons[..4] + [more_item(1)]
+
     expect run_command("{command} --top {each(5, Int.max_value())}") == whole
+    expect saved_page() == page_was
   })
 }
 
@@ -540,6 +562,17 @@ test "--top cuts only the lines after a plan's steps" {
         editor needs 2 more icons
         and 2 more
       """
+
+    expect saved_page().contains("""
+      <h2>Plan</h2><p>Draw 1 icon to complete 1 more application.</p>
+      <ol style='list-style: none'>
+      <li>Step 1 completes viewer<ul>
+      <li><b>zoom</b>: draw at 16 light</li>
+      </ul></li>
+      <li>editor needs 2 more icons</li>
+      {more_item(2)}
+      </ol>
+      """)
   })
 }
 
@@ -588,6 +621,7 @@ test "--top hides no alias loop" {
       `{"icons": {}, "aliases": {"a": "a", "b": "c", "c": "b"}}`
     run = run_command("{command} --top 1")
     expect run.stdout.contains("\nAlias loops:\n  a -> a\n  b -> c -> b\n\n")
+    expect page_list("Alias loops") == ["<li>a -&gt; a</li>", "<li>b -&gt; c -&gt; b</li>"]
   })
 }
 
@@ -597,11 +631,15 @@ test "--top cuts Incomplete, but hides no picture that couldn't be read" {
     for path in first_pictures { Peers.files[path] = "<html>" }
     whole = problems_in(run_command(command))
     expect whole.size == 5 and whole[3..].all(line => line.starts_with("can't read the picture "))
+    items = page_list("Incomplete")
+    expect items.size == 5
 
     top = each(1..=5)
     run = run_command("{command} --top {top}")
     expected = if top < 3 { whole[..top] + whole[3..] + ["and {3 - top} more"] } else { whole }
     expect run.exit_code == 3 and problems_in(run) == expected
+    expect page_list("Incomplete")
+      == if top < 3 { items[..top] + items[3..] + [more_item(3 - top)] } else { items }
   })
 }
 

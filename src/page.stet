@@ -1,6 +1,7 @@
 // The preview's web page, which shows each application with the icons that it would get.
 import markup
 import ./coverage { Answer, Coverage }
+import ./excerpts { EntryLimit, Excerpt }
 import ./pictures { Pictures }
 import ./plans { Plan }
 import ./ranking { Icon, Suggestion }
@@ -11,12 +12,12 @@ import ./themes { Lineage }
 
 const style: Html = embed "style.html"
 
-pub fn render(found: Survey, shown: Pictures) -> Html {
+pub fn render(found: Survey, shown: Pictures, top: EntryLimit?) -> Html {
   summary = report.summary(found).map(line => paragraph(line))
-  problems = report.problems(found, shown, none).shown.map(problem => list_item(problem))
+  problems = report.problems(found, shown, top).map(problem => list_item(problem))
   loops = found.loops.map(chain => list_item(report.describe_loop(chain)))
-  plan: Html = if found.plan is some(made) { plan_section(made) } else { "" }
-  suggestions = found.suggestions.map(suggestion => suggestion_item(suggestion))
+  plan: Html = if found.plan is some(made) { plan_section(made, top) } else { "" }
+  suggestions = excerpts.of(found.suggestions.map(suggestion => suggestion_item(suggestion)), top)
   apps = found.apps.map(app => app_section(app, found.lineage, shown))
   """
     <!doctype html>
@@ -27,9 +28,9 @@ pub fn render(found: Survey, shown: Pictures) -> Html {
     {style}
     <h1>Icon coverage of {found.theme}</h1>
     {summary}
-    {list_section("Incomplete", problems)}
+    {list_section("Incomplete", with_more(problems))}
     {list_section("Alias loops", loops)}
-    {plan}{list_section("Drawing list", suggestions)}
+    {plan}{list_section("Drawing list", with_more(suggestions))}
     {apps}
     </html>
 
@@ -43,15 +44,26 @@ fn list_section(title: Str, items: [Html]) -> Html {
   if items.is_empty() { "" } else { "<h2>{title}</h2><ol>\n{items}</ol>" }
 }
 
+// The last line isn't an entry, so it gets no number.
+fn with_more(take excerpt: Excerpt<Html>) -> List<Html> {
+  var items = take excerpt.shown
+  if excerpt.more > 0 {
+    items.push("<li style='list-style: none'>{report.describe_more(excerpt.more)}</li>\n")
+  }
+
+  items
+}
+
 // The steps have their numbers in their words, so the list shows none of its own.
-fn plan_section(plan: Plan) -> Html {
+fn plan_section(plan: Plan, top: EntryLimit?) -> Html {
   var items = List<Html>()
   for at, step in plan.steps {
     icons = step.icons.map(icon => icon_item(icon))
     items.push("<li>{report.describe_step(at, step)}<ul>\n{icons}</ul></li>\n")
   }
 
-  items.append(report.describe_left_out(plan).map(line => list_item(line)))
+  left_out = report.describe_left_out(plan).map(line => list_item(line))
+  items.append(with_more(excerpts.of(left_out, top)))
   summary = paragraph(report.describe_plan(plan))
   "<h2>Plan</h2>{summary}\n<ol style='list-style: none'>\n{items}</ol>\n"
 }

@@ -39,7 +39,7 @@ fn run(world: World, goal: Goal? = none) -> Run {
   asked.dedup()
   shown = with Http = edit http { pictures.download(themes, found) }
   text = report.text(found, shown, none)
-  Run { asked, text, html: page.render(found, shown).text(), found }
+  Run { asked, text, html: page.render(found, shown, none).text(), found }
 }
 
 // A picture is labeled with its path on the server.
