@@ -5,6 +5,7 @@ import server/scenarios {
   set_peer, set_peer_behavior, check_concurrent, main_host, read_file, read_file_bytes, write_file,
 }
 import ./helpers
+import ./model
 
 with scenarios
 
@@ -640,6 +641,25 @@ test "--top cuts Incomplete, but hides no picture that couldn't be read" {
     expect run.exit_code == 3 and problems_in(run) == expected
     expect page_list("Incomplete")
       == if top < 3 { items[..top] + items[3..] + [more_item(3 - top)] } else { items }
+  })
+}
+
+test "--top changes neither what's fetched, nor the plan's steps, nor the exit code" {
+  with_servers(command => {
+    spoiled = each("", "apps/viewer/icons.json", "themes/base/index.json", "themes/base/as.svg")
+    if spoiled != "" { Peers.files[spoiled] = "<html>" }
+
+    start = checkpoint()
+    whole = run_command("{command} --plan 2")
+    fetched = start.outgoing_calls("").map(call => Text(call.text.lines()[0])).sorted()
+    expect whole.exit_code == if spoiled == "" { 0 } else { 3 }
+    pictures_were = shown_pictures()
+
+    since = checkpoint()
+    run = run_command("{command} --plan 2 --top 1")
+    expect run == CommandResult { ..whole, stdout: model.top_of_report(whole.stdout, 1) }
+    expect since.outgoing_calls("").map(call => Text(call.text.lines()[0])).sorted() == fetched
+    expect fetched.size > 5 and shown_pictures() == pictures_were
   })
 }
 

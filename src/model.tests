@@ -275,3 +275,48 @@ pub fn loops_in(all: [Theme]) -> List<List<Name>> {
 
   found
 }
+
+// ## The top of the report
+
+// Whether `--top` has to leave this entry alone, by the ticket or by rules 3 and 7.
+fn always_stays(title: Str, at: Int, entry: Str) -> Bool {
+  match title {
+    "Applications" => at == 0
+    "Plan" => at == 0 or entry.starts_with("Step ")
+    "Alias loops" => true
+    "Incomplete" => entry.contains("can't read the picture ")
+    else => false
+  }
+}
+
+// Cuts a section's lines. An entry is one line, with any lines indented under it.
+pub fn top_of(title: Str, lines: [Text], top: Int) -> List<Text> {
+  var entries = List<List<Text>>()
+  for at, line in lines {
+    if at == 0 or not line.starts_with(" ") { entries.push([]) }
+    entries[entries.size - 1].push(line)
+  }
+
+  var shown = List<Text>(), seen = 0, more = 0
+  for at, entry in entries {
+    stays = always_stays(title, at, entry[0])
+    if not stays { seen += 1 }
+    if stays or seen <= top { shown.extend(entry) } else { more += 1 }
+  }
+
+  if more > 0 { shown.push("and {more} more") }
+  shown
+}
+
+// Cuts a whole report, going only by its text.
+pub fn top_of_report(report: Str, top: Int) -> Text {
+  parts = report.split_text("\n\n").list()
+  var out = "{parts[0]}\n"
+  for part in parts[1..] {
+    (title, lines) = (part.cut(':').0, part.lines()[1..].map(line => Text(line[2..])))
+    out.add("\n{title}:\n")
+    for line in top_of(title, lines, top) { out.add("  {line}\n") }
+  }
+
+  out
+}

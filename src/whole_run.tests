@@ -5,6 +5,7 @@ import random { Rng }
 import web
 import ./coverage { Application, Coverage }
 import ./drawings { Drawing, Variant }
+import ./excerpts { EntryLimit }
 import ./fetch { Server }
 import ./helpers
 import ./model
@@ -28,7 +29,7 @@ fn for_some_worlds(seed: u32, check: fn(World, edit Rng)) {
 // `asked` has the themes whose indexes were asked for, without the retries.
 data Run { found: Survey, asked: List<Text>, text: Text, html: Text }
 
-fn run(world: World, goal: Goal? = none) -> Run {
+fn run(world: World, goal: Goal? = none, top: EntryLimit? = none) -> Run {
   var http = web.FakeHttp { by_url: replies_of(world) }
   (apps, themes) = (Server("https://apps.example", 1s), Server("https://themes.example", 1s))
   found = with Http = edit http { survey.run(apps, themes, "t0", goal) }
@@ -38,8 +39,8 @@ fn run(world: World, goal: Goal? = none) -> Run {
 
   asked.dedup()
   shown = with Http = edit http { pictures.download(themes, found) }
-  text = report.text(found, shown, none)
-  Run { asked, text, html: page.render(found, shown, none).text(), found }
+  text = report.text(found, shown, top)
+  Run { asked, text, html: page.render(found, shown, top).text(), found }
 }
 
 // A picture is labeled with its path on the server.
@@ -61,6 +62,7 @@ fn replies_of(world: World) -> Map<Text, web.SendResult> {
 
     replies["https://themes.example/{theme.id}/index.json"] = reply
     for drawing in theme.index.icons.values().flat_map(drawn => drawn) {
+      if world.spoiled.has(drawing.file) { continue }
       path = "{theme.id}/{drawing.file}"
       replies["https://themes.example/{path}"] = web.reply(200, helpers.picture(path))
     }
@@ -361,4 +363,31 @@ test "a plan keeps to its limit, and by the drawing list, nothing else would fit
       expect completed.has(app) or planned.size + lacking > goal.max_icons
     }
   })
+}
+
+// ## The top of the report
+
+// Returns the page from its first application on.
+fn Run.tiles(self) -> Text {
+  Text(@html.cut_text("<h2>app").1 else panic("it has applications"))
+}
+
+test "with --top, the report and the page are the whole ones, cut as the model cuts them" (
+  seed: u32,
+) {
+  var rng = random.new(seed)
+  for top in 1..=4 {
+    world = worlds.troubled_world(edit rng)
+    goal = worlds.random_goal(edit rng)
+    (whole, done) = (run(world, goal), run(world, goal, top))
+    expect done.text == model.top_of_report(whole.text, top)
+
+    expect done.page_plan() == done.section("Plan")
+    expect done.tiles() == whole.tiles()
+    for title in ["Incomplete", "Alias loops", "Drawing list"] {
+      items =
+        done.page_section(title).map(item => item.replace("<li style='list-style: none'>", ""))
+      expect items == model.top_of(title, whole.page_section(title), top)
+    }
+  }
 }

@@ -76,8 +76,15 @@ pub fn random_family(edit rng: Rng, count: Size) -> List<Theme> {
 }
 
 // All that the two servers hold. The artist's theme is t0, and the index of `silent` times out.
-// The applications in `lost` are listed, but their own lists can't be read.
-pub data World { themes: List<Theme>, silent: Id?, apps: List<Application>, lost: List<Id> = [] }
+// The applications in `lost` are listed, but their own lists can't be read. Nor can the
+// pictures in `spoiled`, in any theme.
+pub data World {
+  themes: List<Theme>,
+  silent: Id?,
+  apps: List<Application>,
+  lost: List<Id> = [],
+  spoiled: List<FilePath> = [],
+}
 
 pub fn random_world(edit rng: Rng) -> World {
   World {
@@ -101,6 +108,17 @@ pub fn busy_world(edit rng: Rng) -> World {
   })
 
   if rng.chance(0.3) { world.lost.push(world.apps.remove(rng.below(7)).id) }
+  world
+}
+
+// Its report often has several entries in every section.
+pub fn troubled_world(edit rng: Rng) -> World {
+  var world = busy_world(edit rng)
+  for _ in 0..rng.below(4) {
+    world.lost.push(world.apps.remove(rng.below(world.apps.size)).id)
+  }
+
+  world.spoiled = List.filled_by(rng.below(9), at => FilePath("{at}.svg"))
   world
 }
 
