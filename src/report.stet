@@ -54,6 +54,9 @@ pub fn summary(found: Survey) -> List<Text> {
 // Says which files couldn't be read. `top` never hides a picture, since a selected one that isn't
 // shown or marked has to be named.
 pub fn problems(found: Survey, shown: Pictures, top: EntryLimit?) -> Excerpt<Text> {
+  claim every problem in shown.problems { result.shown.has(problem) }
+  claim result.shown.size + result.more == found.problems.size + shown.problems.size
+
   var excerpt = excerpts.of(found.problems, top)
   excerpt.shown.extend(shown.problems)
   excerpt
