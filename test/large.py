@@ -1,6 +1,6 @@
 #!/usr/bin/env python3
 """Runs the built program on a whole desktop's worth of icons, against a server that hangs, on the
-largest gzipped SVG, and on a plan for 1,000 applications."""
+largest gzipped SVG, and on a plan for 1,000 applications, with and without --top."""
 import gzip
 import json
 import os
@@ -87,6 +87,13 @@ assert first == f"  1. icon-{ICONS - 1}: completes " + ", ".join(
 ), first
 assert open("out/index.html").read().count("<img ") == APPS * REQUESTS_PER_APP
 
+top = run("--top", "1")
+assert top.returncode == 0, top.stderr
+assert f"\n  and {APPS - 1} more\n\nAlias loops:\n" in top.stdout
+assert top.stdout.count(" -> ") == LOOP_SIZE + SHORT_LOOPS
+assert top.stdout.endswith(f"{first}\n       draw at 16 light\n  and {APPS // 2} more\n")
+assert open("out/index.html").read().count("<img ") == APPS * REQUESTS_PER_APP
+
 hanging.add("/themes/parent2/index.json")
 partial = run("--timeout", "2s")
 assert partial.returncode == 3, partial.stderr
@@ -142,3 +149,7 @@ for stride in (1, REQUESTS_PER_APP):
     assert plan.startswith(f"  Draw {total:,} icons to complete 1,000 more applications.\n")
     assert "  Step 1000 completes app999\n" in plan and plan.count(": draw at 16 light") == total
     assert open("out/index.html").read().count(": draw at 16 light") == total
+
+    _, brief = timed("--plan", str(total), "--top", "3")
+    assert f"Plan:\n{plan}\n\n" in brief and brief.endswith(f"\n  and {total - 3:,} more\n")
+    assert f">and {total - 3:,} more</li>" in open("out/index.html").read()
