@@ -88,6 +88,16 @@ An icon's line has what the applications of all the steps need of it, and any wa
 line. You can stop after any step. An application can't be planned if it has an unknown request, or
 its list couldn't be read.
 
+## Seeing only the top of a long report
+`--top N` shows each section's first N entries, and then a line such as "and 259 more". An entry is
+a line with any lines indented under it. The saved report and the page's lists are cut in the same
+way, but the page keeps every application's pictures. These always stay:
+
+- The lines above the first section, and the table's heading.
+- The plan's first line and its steps. Only the lines after them are cut.
+- **Every alias loop, and every picture under Incomplete,** so those two sections can have more than
+  N entries. Hiding them would break rules 3 and 7 below.
+
 ## What's proved, and what's tested
 The numbers are those of the rules in NOTES.md. The proofs cover calls that return. They start from
 indexes and requests that have been read, and end at the values that the report is written from.
@@ -121,7 +131,8 @@ indexes and requests that have been read, and end at the values that the report 
    Stet's file library, and misses an edit made between the reading and the removal. Only tested: the
    check itself, which compares the file's name with the hash of its contents; links and folders in
    the way, crashes, failing disks and two runs at once.
-7. **A selected picture is shown, marked as an XPM or reported.** This is only tested.
+7. **A selected picture is shown, marked as an XPM or reported.** Proved: `--top` cuts no picture
+   from Incomplete. The rest is only tested.
 8. **A plan keeps its promise after any step.** Proved: if the artist adds drawings that cover the
    lines of the steps so far, then each application that those steps name is complete, and so is
    each that was complete before. As in rule 4, they may have no variant unless the icon has a
@@ -132,6 +143,10 @@ indexes and requests that have been read, and end at the values that the report 
    icons beyond the plan than are left of N. Only tested: which application goes next, `--first`,
    the counts that are shown, the order of the lines, and the list of those that can't be planned.
    So is the speed: planning for 1,000 applications takes less time than the rest of their run.
+10. **`--top` alters no entry, and counts those that it hides.** Proved: a list that's cut keeps its
+    first N entries, unchanged, and the count is of all the others. Only tested: which lines are a
+    section's entries, that the report and the page use the cut lists, and the wording.
+11. **`--top` changes neither what's fetched, the plan nor the exit code.** This is only tested.
 
 It's also proved that the drawing chosen from an icon's is never for the other variant, that one
 made for the size and scale wins and then the nearest in pixels, and that a tie goes to the larger,
