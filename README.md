@@ -101,58 +101,65 @@ way, but the page keeps every application's pictures. These always stay:
 ## What's proved, and what's tested
 The numbers are those of the rules in NOTES.md. The proofs cover calls that return. They start from
 indexes and requests that have been read, and end at the values that the report is written from.
+So it's only tested that every application's requests are read and passed on, and that the report
+and the page put those values into the right words.
 
 1. **The same indexes select the same icon.** Proved: the order of an index's icons, aliases and
    drawings doesn't affect what a request gets, and an answer that's given before all the parents
    are read is the one that reading them would give. Only tested: that the whole report and page are
-   the same in any order of those, of the applications and of their requests, and that the report is
-   the same whatever order files arrive in.
+   the same if those, the applications or their requests are shuffled, and that the report is the
+   same whatever order files arrive in.
 2. **A timeout isn't a missing icon.** Proved: a request isn't called missing or shortened while a
    parent is unread, or if a theme draws its name for that variant. A theme counts as read only
    after a 200, its index is used as it was read, and a parent is passed over only after a 404 or
-   a 410. Only tested: that the right address is asked, and that a timeout is named in the report.
-3. **Every loop is reported.** Proved: in the themes that were read, every loop of aliases that are
-   in effect is found, and each chain that's found is a whole loop. Only tested: that each is written
-   once, in full, in the report and on the page.
+   a 410. Only tested: that the right address is asked, and that a timeout is named in the report,
+   unless `--top` cuts its line.
+3. **Every loop is reported.** Proved: in the themes that were read, every alias loop is found,
+   with its whole chain. An alias that's overridden by a drawing or by a nearer theme's alias doesn't
+   count. Only tested: that each loop is written once, in full, in the report and on the page.
 4. **Drawing an icon keeps the list's promise.** Proved: if the artist adds drawings of a listed icon
-   that cover the listed sizes, scales and variants, then each application that it's said to complete
-   is complete. If the icon has a warning, they have to be for just the listed variant, and otherwise
-   they may have no variant. That holds even if some parents were unread. An icon has a warning just
-   when it's an alias in a variant that isn't listed, and the warning has that alias's target. Only
-   tested: that no gap or application is left off the list, whom an icon helps, the ranking, and the
-   wording.
+   that cover the listed sizes, scales and variants, and changes nothing else, then each application
+   that it's said to complete is complete. That holds even if some parents were unread. If the icon
+   has a warning, the drawings have to be for just the listed variant, and otherwise they may have no
+   variant. An icon has a warning just when it's an alias in a variant that isn't listed, and the
+   warning has that alias's target. Only tested: that no needed icon or application is left off the
+   list, whom an icon helps, and the ranking.
 5. **Parents are fetched only as needed.** Proved: a parent is fetched only while some request has
    no answer, and fetching goes on until all have one or a parent can't be read. Parents come in the
-   order given above, none is forgotten, and none comes twice. Only tested: that those requests are
-   the applications', and that a request has no answer only when the parent could change it.
-6. **My files are safe.** Proved: nothing is saved in a folder that was found to have files and no
-   marker. Only index.html and drawing-list.txt are ever overwritten, and a file is removed only
-   after it's been read and has passed the check for a picture that a run saved. That relies on
-   Stet's file library, and misses an edit made between the reading and the removal. Only tested: the
-   check itself, which compares the file's name with the hash of its contents; links and folders in
-   the way, crashes, failing disks and two runs at once.
+   order given above, none is forgotten, and none comes twice. Only tested: that a request waits for
+   a parent only when that parent could change its answer.
+6. **My files are safe.** Proved: a preview is saved only in a folder that was found to be empty, or
+   to have an earlier preview's .icon-coverage file. Only index.html and drawing-list.txt are ever
+   overwritten, and a file is removed only after it's been read and recognized as a picture that a
+   run saved. That relies on Stet's file library, and an edit made between the reading and the
+   removal is lost. Only tested: recognizing such a picture, whose name is the hash of its contents;
+   links and folders in the way; crashes; failing disks; and two runs at once.
 7. **A selected picture is shown, marked as an XPM or reported.** Proved: `--top` cuts no picture
-   from Incomplete. The rest is only tested.
+   from Incomplete. The rest is only tested, and doesn't always hold: a file that begins like a
+   picture is saved with no warning, even if it's damaged or isn't one (see REVIEWS.md).
 8. **A plan keeps its promise after any step.** Proved: if the artist adds drawings that cover the
    lines of the steps so far, then each application that those steps name is complete, and so is
    each that was complete before. As in rule 4, they may have no variant unless the icon has a
    warning, and parents may be unread. Only tested: that a step names every application that it
-   completes, that an icon comes once and has no needless sizes, and the wording.
+   completes, and that an icon comes once and has no needless sizes.
 9. **A plan keeps to N, and nothing else would fit.** Proved: it has at most N icons. Each incomplete
    application that can be planned is either named in a step, or is listed as short and needs more
-   icons beyond the plan than are left of N. Only tested: which application goes next, `--first`,
-   the counts that are shown, the order of the lines, and the list of those that can't be planned.
-   So is the speed: planning for 1,000 applications takes less time than the rest of their run.
+   icons beyond the plan than are left of N. Icons are counted as in the drawing list, so a name
+   that's an alias in just one variant can count as two, even where one drawing would do. Only
+   tested: which application goes next, `--first`, the counts that are shown, the order of the lines,
+   the list of those that can't be planned, and that planning for 1,000 applications takes no longer
+   than the rest of their run.
 10. **`--top` alters no entry, and counts those that it hides.** Proved: a list that's cut keeps its
     first N entries, unchanged, and the count is of all the others. Only tested: which lines are a
-    section's entries, that the report and the page use the cut lists, and the wording.
+    section's entries, and that the report and the page use the cut lists.
 11. **`--top` changes neither what's fetched, the plan nor the exit code.** This is only tested.
 
-It's also proved that the drawing chosen from an icon's is never for the other variant, that one
-made for the size and scale wins and then the nearest in pixels, and that a tie goes to the larger,
-then the one made for the variant, then the fixed one. The ties after that, how a name is shortened
-and which status is shown are only tested, against the plain model in src/model.tests. Reading JSON,
-naming an index's bad entry, telling a picture's format, unpacking it, and giving up on a server that
-has stopped answering are only tested too.
+The choice among an icon's drawings is proved too. A light request never gets a dark drawing, or the
+other way round. A drawing made for the size and scale wins, or else the nearest in pixels. A tie
+goes to the larger, then to one made for the variant, then to one that isn't scalable.
+
+Any tie after that, how a name is shortened and which status is shown are only tested, against the
+plain model in src/model.tests. Reading JSON, naming an index's bad entry, telling a picture's
+format, unpacking it, and giving up on a server that has stopped answering are only tested too.
 
 Checked at run time: it connects only to the two servers, and writes only in `--out`.
