@@ -70,3 +70,81 @@ are lost.
   six runs at once.
 - Indexes and lists near 16 MiB and one byte over, 20,000 applications with a plan, 20,000 pictures,
   200 parents, and 5,000 requests into a loop of 5,000 names. None took over 4 s.
+
+## 2027-01-07, a second review, at 4bf2727
+The code hasn't changed since the review above, so its bugs stand. As there, the artist's theme is
+art, and a request is for 16 light unless it says otherwise.
+
+### Bugs, worst first
+1. **A run of damaged files makes it give up on a server that's answering.**
+   - Input: editor requests 100 icons, and art has a picture for each. The server answers every call
+     at once, with a 200 and the right Content-Length. The first 32 pictures, by icon name, are plain
+     SVGs that it labels `Content-Encoding: gzip`, as a server may for any file named .svgz. The
+     other 68 are sound.
+   - Right answer: the 32 are named under Incomplete, and the 68 are shown. By NOTES.md, only "a
+     batch with no answer at all" ends the asking. With 31 such pictures, the other 69 are shown.
+   - What it did: it never asked for the 68, and said of each "the server had stopped answering",
+     with exit code 3. It also removed their copies from an earlier preview. Icon lists go the same
+     way: with the first 32 of 100 so labelled, it printed "art completes 0 of 0 applications",
+     though the other 68 were complete.
+2. **A slip in the brackets around an icon's drawings is reported without the icon's name.**
+   - Input: art's index is
+     `{"icons": {"cut": {"file": "a.svg", "size": 16}, {"file": "b.svg", "size": 32}}}`, which lacks
+     the list's brackets. Adding the second drawing after the `]` does the same:
+     `{"icons": {"cut": [{"file": "a.svg", "size": 16}], {"file": "b.svg", "size": 32}]}}`.
+   - Right answer: the message names cut. NOTES.md says that a fault in an icon is told with its
+     name, "even as a syntax error".
+   - What it did: "can't read the theme art: it's malformed: must be JSON, but has a syntax error at
+     byte 49" (51 for the second), with no name.
+3. **Two messages give advice that the artist can't follow.** This is only a matter of wording.
+   - Input: an icon list or an index of `{"icons": null}`, or an index of `{"icons": {"cut": null}}`.
+   - Right answer: it says that the value has to be a list or an object, as for other wrong values.
+   - What it did: "is null (to read that as empty, give the field an empty default, such as
+     `` `= []` ``)", and "is null (to accept that, make its type an optional)". Both are about the
+     program's source.
+
+### More inputs for the first review's bug 1
+These files are whole, so a check for being cut short wouldn't catch them. Each is saved as cut.svg's
+picture, with no warning and exit code 0. This machine has no browser, so I checked the first three
+with an XML parser.
+
+- An SVG that uses `xlink:href` without declaring `xlink`, which isn't well-formed.
+- One with a blank line before `<?xml version="1.0"?>`, which isn't either.
+- One with `xmlns:svg="http://www.w3.org/2000/svg"` but no `xmlns`, so its root isn't an SVG element.
+- One that holds just `<image href="cut.png" width="16" height="16"/>`. cut.png is never fetched.
+
+### Known gaps, for the owner to decide
+NOTES.md allows each of these. I saw each happen.
+
+- **A misspelt field gives a wrong report, with no warning and exit code 0,** since unknown fields
+  are ignored. With `"parent": ["classic"]`, an icon that classic draws is called generic. A drawing
+  with `"varient": "light"` completes an application that requests it in dark.
+- **A rate limit with no Retry-After costs most of the pictures.** At 10 calls a second, after a
+  burst of 20, 196 of 300 pictures got a 429 on all three tries. With `Retry-After: 1`, one did. The
+  exit code is 3, and no option slows the calls.
+- **In a long run, "up to three times" becomes once.** If each picture gets a 503 on its first try
+  and a 200 on its second, then 898 of 3,000 are never tried again, and the exit code is 3.
+- **One file that hangs holds up its whole batch.** Of 640 pictures, 20 never answer. With
+  `--timeout 1s`, that takes 10 s if they're together, and 65 s if they're spread evenly. At the
+  default timeout, the second would come to about ten minutes.
+- **A parent "doesn't exist" if a redirect ends in a 404,** and the exit code is 0. That happens with
+  a redirect to a maintenance page that isn't there. It also happens to a parent that has moved, if
+  `--themes` ends in `?token=T` and the server gives a 404 without it, since a redirect drops the
+  query.
+
+### Tried, with no bug found
+- 1,500 random worlds against my own model, for what the first review doesn't list: each tile's
+  picture and status, which themes are fetched and in what order, the loops, the ranking, the steps
+  with `--first`, and the exit code.
+- SIGINT, SIGTERM and SIGHUP while fetching, and SIGINT and SIGKILL while saving. The next run
+  succeeds. A killed save leaves hidden temporary files, which a run removes once they're old.
+- A limit on file size, a limit of 256 open files, a closed or full standard output, pipes in the
+  place of the preview's files, and a 3 GiB file of my own that's named like a picture.
+- `--out` with `..`, through a link, or with a name that isn't UTF-8.
+- Replies that are chunked, have no length, follow a 103 or have odd encodings; redirect loops; a
+  Retry-After of an hour; and terminal escapes in what's quoted from a bad index.
+- One wrong byte at each place in an icon's drawings. Of 572 unreadable indexes, 568 named the right
+  icon, and the other four are bug 2.
+- SVGs in UTF-16 or with an entity for their namespace, and gzipped ones with padding or two members.
+- 2,000 applications of 300 requests each, with 10 parents and a plan. That took 3.3 s and 590 MB,
+  and the page is 171 MB.
