@@ -1,3 +1,5 @@
+import codec
+import crc
 import ./drawings { Drawing, Form, IconSize, Variant }
 import ./names { FilePath, Id, Name }
 import ./themes { Index, Lineage, Theme }
@@ -45,6 +47,22 @@ pub fn picture(label: Str) -> Text { "{svg_start}{label}</svg>" }
 
 pub fn label_of(contents: Str) -> Text? {
   Text(try (try contents.strip_prefix(svg_start)).strip_suffix("</svg>"))
+}
+
+pub fn hex(digits: Str) -> List<u8> { codec.from_hex(digits) else panic("they're hex digits") }
+
+// Makes a PNG of one pixel, with the label as its title.
+pub fn png(label: Str) -> List<u8> {
+  hex("89504e470d0a1a0a")
+    + png_chunk("IHDR", hex("00000001000000010800000000"))
+    + png_chunk("tEXt", concat(["Title", [0], label]))
+    + png_chunk("IDAT", hex("789c6360000000020001"))
+    + png_chunk("IEND", [])
+}
+
+fn png_chunk(kind: Str, contents: [u8]) -> List<u8> {
+  body = concat([kind, contents])
+  concat([u32(contents.size).be_bytes(), body, crc.crc32(0, body).be_bytes()])
 }
 
 // A small world for generated tests, in which names often meet and shorten to each other.

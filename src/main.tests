@@ -829,6 +829,39 @@ test "a gzipped SVG is shown and an XPM is marked, and neither makes the report 
   })
 }
 
+// Leaves one application, whose one request gets this file. Returns the run.
+fn run_with_picture(command: Str, file: [u8]) -> CommandResult {
+  Peers.files["themes/art/index.json"] = `{"icons": {"cut": [{"file": "cut.svg", "size": 16}]}}`
+  Peers.binary_files["themes/art/cut.svg"] = copy file
+  serve_apps(["editor cut"])
+  run_command(command)
+}
+
+const ns = `xmlns="http://www.w3.org/2000/svg"`
+
+test "a broken picture is named under Incomplete, and isn't saved" {
+  with_servers(command => {
+    png = helpers.png("cut")
+    file = each<List<u8>>(
+      png[..8],
+      png[..png.size - 12],
+      concat(["BMW-logo.svg"]),
+      concat(["<svg {ns}><rect wid"]),
+      gzip.compress("<svg {ns}><rect wid"),
+      concat(["<body>Sign in <svg {ns}/></body>"]),
+      concat(["<svg {ns}><g></svg>"]),
+      concat(["<svg {ns}><use xlink:href=\"#a\"/></svg>"]),
+      concat([`<svg xmlns:svg="http://www.w3.org/2000/svg"/>`]),
+      concat(["\n<?xml version=\"1.0\"?><svg {ns}/>"]),
+    )
+    run = run_with_picture(command, file)
+    expect run.exit_code == 3 and run.stdout.starts_with("art completes 1 of 1 application.")
+    expect problems_in(run)
+      == ["can't read the picture art/cut.svg: it isn't a picture that browsers show"]
+    expect saved_files().is_empty() and shown_files().is_empty()
+  })
+}
+
 type Contents = svg | png | xpm | web_page | nothing
 type Packing = plain | gzipped | gzipped_twice | gzip_cut_short | gzip_with_bad_checksum
 type Extension = svg | svgz | png | xpm
