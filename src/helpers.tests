@@ -49,7 +49,9 @@ pub fn label_of(contents: Str) -> Text? {
   Text(try (try contents.strip_prefix(svg_start)).strip_suffix("</svg>"))
 }
 
-pub fn hex(digits: Str) -> List<u8> { codec.from_hex(digits) else panic("they're hex digits") }
+pub fn hex(digits: Str) -> List<u8> {
+  codec.from_hex(digits.replace(" ", "")) else panic("they're hex digits")
+}
 
 // Makes a PNG of one pixel, with the label as its title.
 pub fn png(label: Str) -> List<u8> {
