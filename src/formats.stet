@@ -1,8 +1,10 @@
 // Tells a picture's format from its contents. A server may send a web page or an error with a 200,
 // and a file's name may not match what's in it.
 import gzip
+import ./headers
 
 const max_unpacked_bytes = 16 << 20
+const png_signature: [u8; 8] = [0x89, 'P', 'N', 'G', '\r', '\n', 0x1a, '\n']
 
 // A browser goes by a local file's extension to tell an SVG, and by the contents for the rest.
 pub table Format | extension: Str {
@@ -28,17 +30,41 @@ pub fn picture_in(take file: List<u8>) -> Picture? {
   :viewable(try format_of(file), file)
 }
 
-// Returns none for anything that a browser wouldn't show. It doesn't notice damage further in.
+// Returns none for a file that isn't a sound picture, as far as README.md says that's checked.
 fn format_of(bytes: [u8]) -> Format? {
-  match bytes {
-    [0x89, 'P', 'N', 'G', ..] => :png
-    [0xff, 0xd8, 0xff, ..] => :jpeg
-    ['G', 'I', 'F', '8', ..] => :gif
-    ['R', 'I', 'F', 'F', _, _, _, _, 'W', 'E', 'B', 'P', ..] => :webp
-    [_, _, _, _, 'f', 't', 'y', 'p', 'a', 'v', 'i', ..] | ['B', 'M', ..] | [0, 0, 1, 0, ..] =>
-      :other
-    else => if is_svg(bytes) { :svg } else { none }
+  if binary_format_of(bytes) is some(format) { return format }
+  if is_svg(bytes) { :svg } else { none }
+}
+
+fn binary_format_of(bytes: [u8]) -> Format? {
+  // Text can spell a header, as "GIF89a is a format" does. Every real file has a zero in it.
+  if not bytes.has(0) { return none }
+
+  if is_whole_png(bytes) { return :png }
+  if headers.is_jpeg(bytes) { return :jpeg }
+  if headers.is_gif(bytes) { return :gif }
+  if headers.is_webp(bytes) { return :webp }
+  if headers.is_avif(bytes) or headers.is_bmp(bytes) or headers.is_ico(bytes) { return :other }
+  none
+}
+
+// Each chunk has its contents' size, its kind, its contents and a checksum. It goes by the sizes,
+// since the contents may spell "IEND" too.
+fn is_whole_png(bytes: [u8]) -> Bool {
+  var rest = bytes.strip_prefix(png_signature) else return false
+  var has_header = false, has_pixels = false
+  while rest.be32(0) is some(size) and Int(size) <= rest.size - 12 {
+    match rest[4..8] {
+      ['I', 'H', 'D', 'R'] => has_header = true
+      ['I', 'D', 'A', 'T'] => has_pixels = true
+      ['I', 'E', 'N', 'D'] => return has_header and has_pixels
+      else => {}
+    }
+
+    rest = rest[12 + Int(size)..]
   }
+
+  false
 }
 
 // A browser shows an SVG only if it names this namespace. A web page may name it too, for a logo.

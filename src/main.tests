@@ -870,7 +870,7 @@ data Picture { contents: Contents, packing: Packing, extension: Extension }
 fn Picture.unpacked(self, label: Str) -> List<u8> {
   match @contents {
     :svg => concat([helpers.picture(label)])
-    :png => concat([[0x89], "PNG", label])
+    :png => helpers.png(label)
     :xpm => concat(["/* XPM */\n", helpers.picture(label)])
     :web_page => concat(["<html>", helpers.picture(label)])
     :nothing => []

@@ -1,6 +1,7 @@
 import gzip
 import ./coverage { Application }
 import ./drawings { Drawing, Form }
+import ./helpers { hex }
 import ./resolve { Request }
 import ./themes { Index }
 
@@ -30,12 +31,10 @@ fn download_one(file: FilePath, body: [u8]) -> Pictures {
   with Http = edit http { download(Server("https://themes.example", 1s), found) }
 }
 
-fn hex(digits: Str) -> List<u8> { codec.from_hex(digits) else panic("they're hex digits") }
-
 const svg = `<svg xmlns="http://www.w3.org/2000/svg"/>`
 const files: List<FilePath> = ["a.svg", "a.png", "a.svgz", "a.xpm", "a"]
 
-// The start of a picture, and the extension under which a browser shows it.
+// A picture or its header, and the extension under which a browser shows it.
 const pictures: List<(List<u8>, Text)> = [
   (concat([svg]), "svg"),
   (concat(["\u{feff}\n<?xml version='1.0'?>\n<!-- Drawn by Zoë -->\n", svg]), "svg"),
@@ -45,14 +44,14 @@ const pictures: List<(List<u8>, Text)> = [
   ),
   (concat([`<ns0:svg xmlns:ns0="http://www.w3.org/2000/svg"><html/></ns0:svg>`]), "svg"),
   (hex("fffe") + svg.bytes.flat_map(byte => concat([[byte, 0]])), "svg"),  // in UTF-16
-  (hex("89504e470d0a1a0a0000000d49484452"), "png"),
-  (hex("ffd8ffe000104a464946"), "jpg"),
-  (concat(["GIF87a"]), "gif"),
-  (concat(["GIF89a"]), "gif"),
-  (hex("524946461a000000574542505650384c"), "webp"),
-  (hex("000000206674797061766966"), "image"),  // AVIF
-  (hex("424d3a000000"), "image"),              // BMP
-  (hex("0000010001001010"), "image"),          // ICO
+  (helpers.png("a"), "png"),
+  (hex("ffd8 ffe000104a46494600010100000100010000 ffc0000b080001000101011100"), "jpg"),
+  (concat(["GIF87a", hex("01000100000000")]), "gif"),
+  (concat(["GIF89a", hex("01000100000000")]), "gif"),
+  (hex("524946461a000000574542505650384c 0d0000002f00000010"), "webp"),
+  (hex("000000106674797061766966 00000000"), "image"),                      // AVIF
+  (hex("424d1e000000000000001a000000 0c0000000100010001001800"), "image"),  // BMP
+  (hex("000001000100 10100000010020006804000016000000"), "image"),          // ICO
 ]
 
 const other_bodies: List<List<u8>> = [
