@@ -53,6 +53,14 @@ pub fn hex(digits: Str) -> List<u8> {
   codec.from_hex(digits.replace(" ", "")) else panic("they're hex digits")
 }
 
+pub fn utf16_le(text: Str) -> List<u8> {
+  text.to_utf16().flat_map(unit => concat([unit.le_bytes()]))
+}
+
+pub fn utf16_be(text: Str) -> List<u8> {
+  text.to_utf16().flat_map(unit => concat([unit.be_bytes()]))
+}
+
 // Makes a PNG of one pixel, with the label as its title.
 pub fn png(label: Str) -> List<u8> {
   hex("89504e470d0a1a0a")

@@ -862,6 +862,27 @@ test "a broken picture is named under Incomplete, and isn't saved" {
   })
 }
 
+test "a sound SVG is saved and shown, whatever its comments say" {
+  with_servers(command => {
+    declared = "\u{feff}<?xml version=\"1.0\"?><svg {ns}/>"
+    file = each<List<u8>>(
+      concat(["<!-- Paste this into your <html> page --><svg {ns}/>"]),
+      concat(["<!-- Author: Jo <htmljo@example.org> --><svg {ns}/>"]),
+      concat(["<svg {ns}><style><![CDATA[ /* <g> */ ]]></style></svg><!-- end -->"]),
+      concat([
+        `<s:svg xmlns:s="http://www.w3.org/2000/svg"><s:g xml:space="preserve" id="a>b"/></s:svg>`,
+      ]),
+      concat([`<!DOCTYPE svg [<!ENTITY ns "http://www.w3.org/2000/svg">]><svg xmlns="&ns;"/>`]),
+      concat([declared]),
+      helpers.utf16_le(declared),
+      helpers.utf16_be(declared),
+    )
+    run = run_with_picture(command, file)
+    expect run.exit_code == 0 and not run.stdout.contains("Incomplete")
+    expect shown_files().map(shown => read_file_bytes(shown)) == [file]
+  })
+}
+
 type Contents = svg | png | xpm | web_page | nothing
 type Packing = plain | gzipped | gzipped_twice | gzip_cut_short | gzip_with_bad_checksum
 type Extension = svg | svgz | png | xpm
