@@ -59,3 +59,172 @@ test "a file of a kindred format isn't a picture" {
   expect format_in(concat([hex("52494646 24000000"), "WAVEfmt ", [0; 24]])) is none
   expect format_in([0, 0, 1] + List.filled(100, u8(0))) is none
 }
+
+// ## SVG
+
+const uri = "http://www.w3.org/2000/svg"
+
+// Words that would matter if they were markup, or began a file of another format.
+const phrases: List<Text> = [
+  "",
+  "ftypavif",
+  "<html>",
+  "<!doctype html>",
+  "<g>",
+  "</svg>",
+  "<svg xmlns='{uri}'/>",
+  "<c:use/>",
+  "<?xml version='1.0'",
+  "<!ENTITY ns 'other'>",
+  "]> it's",
+  "Zoë \u{3c3c} \u{1f3a8}",
+]
+
+type Phrase = Int where 0 <= it < 12
+type Remark = comment(Phrase) | instruction(Phrase) | space
+type Prefix = a | b | xml
+data Tag { prefix: Prefix?, attribute: Prefix?, declares: Prefix?, title: Phrase }
+type Part = open(Tag) | close | empty(Tag) | remark(Remark) | text(Phrase) | cdata(Phrase)
+type Naming = default | prefixed | entity | nested_entities | doctype_default
+type Encoding = utf8 | utf8_marked | latin1 | utf16_le | utf16_be | utf16_unmarked
+type Parts = List<Part> where it.size <= 12
+
+// An SVG whose elements are closed in order. The root declares the prefix a, and b may be
+// undeclared.
+data Sketch { has_declaration: Bool, remark: Remark, naming: Naming, parts: Parts }
+
+fn Remark.text(self) -> Text {
+  match self {
+    :comment(phrase) => "<!--{phrases[phrase]}-->"
+    :instruction(phrase) => "<?xml-stylesheet {phrases[phrase]}?>"
+    :space => "\r\n\t "
+  }
+}
+
+fn escaped(phrase: Phrase) -> Text { phrases[phrase].replace("<", "&lt;") }
+
+fn qualified(prefix: Prefix?, name: Str) -> Text {
+  if prefix is some(known) { "{known.name}:{name}" } else { Text(name) }
+}
+
+fn Tag.text(self, name: Str) -> Text {
+  declared = if @declares is some(:b) { "xmlns:b = 'urn:b'" } else { "" }
+  "<{name} {qualified(@attribute, "id")}=\"{escaped(@title)}\"\n{declared}"
+}
+
+// Returns what comes between the declaration and the root, and the root's name and namespace.
+fn Sketch.head(self) -> (Text, Text, Text) {
+  (subset, root, attribute) = match @naming {
+    :default => return (@remark.text(), "svg", "xmlns=\"{uri}\"")
+    :prefixed => return (@remark.text(), "s:svg", "xmlns='urn:other' xmlns:s='{uri}'")
+    :entity => ("<!ENTITY % ns ''><!ENTITY ns '{uri}'><!ENTITY ns ']>'>", "svg", "xmlns='&ns;'")
+    :nested_entities => (
+      "<!ENTITY ns '&w3;/2000/&#x73;'><!ENTITY w3 'http://www.w3.org'>",
+      "svg",
+      "xmlns='&ns;v&#103;'",
+    )
+    :doctype_default =>
+      ("<!ATTLIST svg fit (x | y) #IMPLIED xmlns CDATA #FIXED '{uri}'>", "svg", "")
+  }
+
+  ("<!DOCTYPE svg PUBLIC '-//W3C' \"[a>.dtd\" [{@remark.text()}{subset}] >", root, attribute)
+}
+
+// Returns the file in pieces, of which the root's start tag is the third and its end tag the last.
+fn Sketch.pieces(self) -> List<Text> {
+  (head, root, attribute) = @head()
+  declaration = if @has_declaration { `<?xml version="1.0"?>` } else { "" }
+  var pieces: List<Text> = [declaration, head, "<{root} xmlns:a='urn:a' {attribute}>"]
+  var open: List<Text> = [root]
+  for at, part in @parts {
+    match part {
+      :open(tag) => {
+        open.push(qualified(tag.prefix, "g{at}"))
+        pieces.push("{tag.text(open[open.size - 1])}>")
+      }
+      :close => if open.size > 1 { pieces.push("</{open.remove(open.size - 1)} >") }
+      :empty(tag) => pieces.push("{tag.text(qualified(tag.prefix, "path"))}/>")
+      :remark(remark) => pieces.push(remark.text())
+      :text(phrase) => pieces.push(escaped(phrase))
+      :cdata(phrase) => pieces.push("<![CDATA[{phrases[phrase]}]]>")
+    }
+  }
+
+  pieces + open.reversed().map(name => "</{name}>")
+}
+
+fn Sketch.declares_its_prefixes(self) -> Bool {
+  var around = List<Tag>()
+  for part in @parts {
+    if part is :close { _ = around.pop() }
+    (:open(tag) | :empty(tag)) = part else continue
+    uses_b = tag.prefix == :b or tag.attribute == :b
+    if uses_b and not (around + [tag]).any(each => each.declares == :b) { return false }
+    if part is :open(_) { around.push(tag) }
+  }
+
+  true
+}
+
+fn encoded(text: Str, encoding: Encoding) -> List<u8> {
+  match encoding {
+    :utf8 => concat([text])
+    :utf8_marked => concat(["\u{feff}", text])
+    :latin1 => text.chars.map(c => u8.of(Int(c)) else '?')
+    :utf16_le => helpers.utf16_le("\u{feff}{text}")
+    :utf16_be => helpers.utf16_be("\u{feff}{text}")
+    :utf16_unmarked => helpers.utf16_be(text)
+  }
+}
+
+test "an SVG that's in order is a picture just if it declares its prefixes, whatever its words" (
+  sketch: Sketch,
+  encoding: Encoding,
+) {
+  file = encoded(sketch.pieces().join("") + sketch.remark.text(), encoding)
+  expected: Picture? = if sketch.declares_its_prefixes() { :viewable(:svg, file) } else { none }
+  expect picture_in(file) == expected and picture_in(gzip.compress(file)) == expected
+}
+
+test "an SVG that's cut short anywhere isn't a picture" (sketch: Sketch, encoding: Encoding) {
+  file = encoded(sketch.pieces().join(""), encoding)
+  for size in 0..file.size { expect format_in(file[..size]) is none }
+}
+
+test "an SVG that has lost a tag, or has two end tags swapped, isn't a picture" (sketch: Sketch) {
+  pieces = sketch.pieces()
+  for at in 2..pieces.size {
+    is_end = pieces[at].starts_with("</")
+    is_start = pieces[at] is not ""
+      and pieces[at].bytes is ['<', 'a'..='z', .., not_slash, '>']
+      and not_slash != '/'
+    if is_start or is_end {
+      expect format_in((pieces[..at] + pieces[at + 1..]).join("")) is none
+    }
+
+    if is_end and pieces[at - 1].starts_with("</") {
+      var swapped = copy pieces
+      swapped.swap(at - 1, at)
+      expect format_in(swapped.join("")) is none
+    }
+  }
+}
+
+test "an SVG has to be all of its file, with its namespace and any declaration first" (
+  sketch: Sketch,
+  encoding: Encoding,
+) {
+  pieces = sketch.pieces()
+  (head, root) = (pieces[..2].join(""), pieces[2..].join(""))
+  spoiled: List<Text> = [
+    "{head}<body>{root}</body>",
+    "{head}<html xmlns='{uri}'>{root}</html>",
+    "{head}Sign in {root}",
+    "{head}{root} Sign in",
+    "{head}{root}{root}",
+    "{head}{root}".replace("2000", "1999"),
+    "{sketch.remark.text()}<?xml version='1.0'?>{pieces[1]}{root}",
+    "{head}{pieces[2]}<?xml version='1.0'?>{pieces[3..].join("")}",
+  ]
+  for text in spoiled { expect format_in(encoded(text, encoding)) is none }
+}
