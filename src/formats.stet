@@ -2,6 +2,7 @@
 // and a file's name may not match what's in it.
 import gzip
 import ./headers
+import ./svg
 
 const max_unpacked_bytes = 16 << 20
 const png_signature: [u8; 8] = [0x89, 'P', 'N', 'G', '\r', '\n', 0x1a, '\n']
@@ -33,7 +34,7 @@ pub fn picture_in(take file: List<u8>) -> Picture? {
 // Returns none for a file that isn't a sound picture, as far as README.md says that's checked.
 fn format_of(bytes: [u8]) -> Format? {
   if binary_format_of(bytes) is some(format) { return format }
-  if is_svg(bytes) { :svg } else { none }
+  if svg.is_sound(bytes) { :svg } else { none }
 }
 
 fn binary_format_of(bytes: [u8]) -> Format? {
@@ -65,13 +66,4 @@ fn is_whole_png(bytes: [u8]) -> Bool {
   }
 
   false
-}
-
-// A browser shows an SVG only if it names this namespace. A web page may name it too, for a logo.
-fn is_svg(bytes: [u8]) -> Bool {
-  // Keeping just the ASCII drops a byte-order mark, and the zeros of UTF-16.
-  ascii = bytes.filter(byte => 0 < byte < 128)
-  (start, some(_)) = ascii.cut_bytes("http://www.w3.org/2000/svg") else return false
-  markup = start.trim_start().lower_ascii()
-  markup.starts_with("<") and not markup.contains("<html") and not markup.contains("<!doctype html")
 }

@@ -228,3 +228,14 @@ test "an SVG has to be all of its file, with its namespace and any declaration f
   ]
   for text in spoiled { expect format_in(encoded(text, encoding)) is none }
 }
+
+test "a DOCTYPE can declare a prefix, and an empty namespace doesn't" {
+  subset = "%outside; <!ATTLIST svg xmlns:l CDATA {each("#FIXED", "")} 'urn:l'>"
+  expect format_in("<!DOCTYPE svg [{subset}]><svg xmlns='{uri}'><a l:href=''/></svg>") == :svg
+  expect format_in("<svg xmlns='{uri}' xmlns:l=''><a l:href=''/></svg>") is none
+}
+
+test "entities that lead nowhere or never end name no namespace" {
+  subset = each("", "<!ENTITY ns '&ns;'>", "<!ENTITY ns '{uri}&ns;'>", "<!ENTITY ns '&#xd800;'>")
+  expect format_in("<!DOCTYPE svg [{subset}]><svg xmlns='&ns;'/>") is none
+}

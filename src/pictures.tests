@@ -37,7 +37,7 @@ const files: List<FilePath> = ["a.svg", "a.png", "a.svgz", "a.xpm", "a"]
 // A picture or its header, and the extension under which a browser shows it.
 const pictures: List<(List<u8>, Text)> = [
   (concat([svg]), "svg"),
-  (concat(["\u{feff}\n<?xml version='1.0'?>\n<!-- Drawn by Zoë -->\n", svg]), "svg"),
+  (concat(["\u{feff}<?xml version='1.0'?>\n<!-- Drawn by Zoë -->\n", svg]), "svg"),
   (
     concat([`<!DOCTYPE svg [<!ENTITY ns "http://www.w3.org/2000/svg">]><svg xmlns="&ns;"/>`]),
     "svg",
@@ -61,6 +61,7 @@ const other_bodies: List<List<u8>> = [
   concat(["<Error><Code>NoSuchKey</Code></Error>"]),
   concat(["<!DOCTYPE html><title>Sign in</title>", svg]),
   concat(["<!-- front page -->\n<HTML><body>", svg]),
+  concat(["\u{feff}\n<?xml version='1.0'?>\n", svg]),
   concat([" /* XPM */"]),
   concat(["/* XPM"]),
   hex("1f8b0800000000000003"),      // just gzip's header
