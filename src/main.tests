@@ -16,16 +16,19 @@ shared type Servers {
   files: Map<Text, Text>,
   binary_files: Map<Text, List<u8>> = Map(),
   delays_ms: Map<Text, Int> = Map(),
+  labeled_gzip: Set<Text> = Set(),  // These are sent plain all the same.
 }
 
 Servers is Peers {
   fn respond(edit self, request: PeerRequest) -> FakeResponse {
     path = "{request.peer}/{request.route[1..].join("/")}"
     delay_ms = @delays_ms.get(path) else 0
-    if @files.get(path) is some(body) { return FakeResponse { body, delay_ms } }
+    var headers = List<(Text, Text)>()
+    if @labeled_gzip.has(path) { headers.push(("content-encoding", "gzip")) }
+    if @files.get(path) is some(body) { return FakeResponse { body, headers, delay_ms } }
     if @binary_files.get(path) is some(bytes) { return FakeResponse { binary_body: bytes } }
     if not path.ends_with(".svg") { return FakeResponse { status: 404 } }
-    FakeResponse { body: helpers.picture(path) }
+    FakeResponse { body: helpers.picture(path), headers }
   }
 }
 
@@ -970,6 +973,54 @@ test "a server that's too busy to send pictures isn't asked for every one" {
     expect run.exit_code == 3 and run.stdout.starts_with("art completes 1 of 1 application.")
     expect run.stdout.count("the server responded with status 503") == 32
     expect run.stdout.count("the server had stopped answering") == 68
+  })
+}
+
+fn hundred_names() -> List<Text> { List.filled_by(100, n => "i{n.zero_pad(2)}") }
+
+// editor requests each name, and art has a different picture for each.
+fn serve_pictures(names: [Text]) {
+  icons = names.map(name => "\"{name}\": [\{\"file\": \"{name}.svg\", \"size\": 16}]")
+  Peers.files["themes/art/index.json"] = "\{\"icons\": \{{icons.join(", ")}}}"
+  serve_apps(["editor {names.join(" ")}"])
+}
+
+test "pictures that are wrongly labeled as gzip don't cost me the others" {
+  with_servers(command => {
+    names = hundred_names()
+    serve_pictures(names)
+    for name in names[..32] { Peers.labeled_gzip.add("themes/art/{name}.svg") }
+    run = run_command(command)
+    expect run.exit_code == 3
+    expect problems_in(run).map(line => Text(line.cut(':').0))
+      == names[..32].map(name => "can't read the picture art/{name}.svg")
+    expect shown_pictures() == names[32..].map(name => "themes/art/{name}.svg")
+  })
+}
+
+test "lists that are wrongly labeled as gzip don't cost me the others" {
+  with_servers(command => {
+    names = hundred_names()
+    serve_apps(names.map(name => name[..]))
+    for name in names[..32] { Peers.labeled_gzip.add("apps/{name}/icons.json") }
+    run = run_command(command)
+    expect run.stdout.lines()[0] == "art completes 68 of 68 applications."
+    expect run.exit_code == 3 and problems_in(run).size == 32
+  })
+}
+
+test "after 32 pictures get a 503 on every try, the others aren't asked for" {
+  with_servers(command => {
+    names = hundred_names()
+    serve_pictures(names)
+    for name in names[..32] {
+      set_peer_behavior("themes", Behavior { path: "/art/{name}.svg", response: :status(503) })
+    }
+
+    since = checkpoint()
+    run = run_command(command)
+    expect run.exit_code == 3 and run.stdout.count("the server had stopped answering") == 68
+    expect names[32..].all(name => since.outgoing_calls("GET /art/{name}.svg").is_empty())
   })
 }
 
