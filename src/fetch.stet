@@ -26,6 +26,7 @@ pub fn Server.new(url: Url, timeout: Duration) -> Server {
 pub fn Server.bytes(self, path: Url) -> Fetched<List<u8>> {
   claim if result is :absent { last web.Client.send returned sent and says_absent(sent) }
   claim if result is :got(_) { last web.Client.send returned sent and has_file(sent) }
+  claim last web.Client.send returned sent and (result is not :unanswered(_)) == is_answer(sent)
 
   match take @api.send(path, web.Request { max_redirects, decompress: true }) {
     :response(response) => match response.status {
@@ -49,6 +50,17 @@ pub spec fn has_file(sent: web.SendResult) -> Bool {
   sent is :response(response) and response.status == 200
 }
 
+// Whether the server sent a reply that neither broke off nor said that it's busy. What's in the
+// reply doesn't matter.
+spec fn is_answer(sent: web.SendResult) -> Bool {
+  match sent {
+    :response(web.Response { status, .. })
+      | :too_large(status, _)
+      | :truncated(status, :bad_gzip) => status is not 429 | 502 | 503 | 504 | 507
+    :truncated(_, _) | :not_sent(_) | :invalid(_) | :lost(_) | :timed_out | :canceled(_) => false
+  }
+}
+
 // If the file is malformed, `describe_at` is given it and the fault's offset, and may say where
 // that is.
 pub fn Server.json<T: Json + Owned>(
@@ -58,6 +70,7 @@ pub fn Server.json<T: Json + Owned>(
 ) -> Fetched<T> {
   claim if result is :absent { last web.Client.send returned sent and says_absent(sent) }
   claim if result is :got(_) { last web.Client.send returned sent and has_file(sent) }
+  claim last web.Client.send returned sent and (result is not :unanswered(_)) == is_answer(sent)
 
   match take @bytes(path) {
     :got(body) => :got(json.decode<T>(body) catch e {

@@ -13,6 +13,14 @@ test "only a 404 or a 410 shows that a file doesn't exist" {
   expect fetch_numbers(:timed_out) is :unanswered(_)
 }
 
+test "a reply that can't be used is still an answer, unless it's busy or it broke off" {
+  status = each<u16>(200, 302, 404, 429, 500, 502, 503, 504, 507)
+  fetched = fetch_numbers(each(:truncated(status, :bad_gzip), :too_large(status, :body)))
+  is_busy = status == 429 or status > 500
+  expect if is_busy { fetched is :unanswered(_) } else { fetched is :unusable(_) }
+  expect fetch_numbers(:truncated(200, each(:ended_early, :timed_out))) is :unanswered(_)
+}
+
 test "a call that times out is tried again" {
   var http = web.FakeHttp { replies: [:timed_out, web.reply(503), web.reply(200, "ok")] }
   with Http = edit http {
