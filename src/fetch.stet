@@ -32,14 +32,19 @@ pub fn Server.bytes(self, path: Url) -> Fetched<List<u8>> {
     :response(response) => match response.status {
       200 => :got(take response.body)
       404 | 410 => :absent
-      status => {
-        cause = "the server responded with status {status}"
-        if busy_statuses.has(status) { :unanswered(cause) } else { :unusable(cause) }
-      }
+      status => without_file(status, "the server responded with status {status}")
     }
-    :too_large(_, _) => :unusable("it's too large")
-    other => :unanswered(other.describe())
+    :too_large(status, _) => without_file(status, "it's too large")
+    other => match other {
+      :truncated(status, :bad_gzip) => without_file(status, other.describe())
+      else => :unanswered(other.describe())
+    }
   }
+}
+
+// A reply that can't be used still shows that the server is answering, unless it says it's busy.
+fn without_file(status: u16, take cause: Text) -> Fetched<List<u8>> {
+  if busy_statuses.has(status) { :unanswered(cause) } else { :unusable(cause) }
 }
 
 pub spec fn says_absent(sent: web.SendResult) -> Bool {
