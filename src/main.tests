@@ -288,16 +288,19 @@ test "a parent's alias gets a warning while it's in effect, and no parent is fet
 
 // ## The plan
 
-// Each application is its id and its requests, such as "mail cut:24:dark save". A request is for 16
-// light unless it says otherwise.
+// Each application is its id and its requests, such as "mail cut:24@2:dark save". A request is for
+// 16 light unless it says otherwise.
 fn serve_apps(apps: [Str]) {
   var ids = List<Text>()
   for app in apps {
     words = app.words().list()
     requests = words[1..].map(word => {
       parts = word.split(':').list()
-      (size, variant) = (parts.get(1) else "16", parts.get(2) else "light")
-      "\{\"name\": \"{parts[0]}\", \"size\": {size}, \"variant\": \"{variant}\"}"
+      (size, scale) = (parts.get(1) else "16").cut('@')
+      """
+        \{"name": "{parts[0]}", "size": {size}, "scale": {scale else "1"},
+         "variant": "{parts.get(2) else "light"}"}
+        """
     })
 
     ids.push("\"{words[0]}\"")
@@ -389,6 +392,40 @@ test "an icon in a plan is warned of by the variants on its own line" {
         Step 2 completes files
           open: draw at 16 light
       """
+  })
+}
+
+test "a short application is told what else it wants of the plan's icons, even with --top" {
+  with_servers(command => {
+    Peers.files["themes/art/index.json"] = `{"icons": {}}`
+    serve_apps(["a w x", "b y x x:32 w:24@2:dark", "c x y z"])
+    (top, last_line, last_item) = each<(Text, Text, Text)>(
+      ("", "c needs 2 more icons", "<li>c needs 2 more icons</li>"),
+      ("--top 1", "and 1 more", more_item(1)),
+    )
+    run = run_command("{command} --plan 2 --first a {top}")
+    expect run.exit_code == 0
+    expect plan_in(run) == """
+      Plan:
+        Draw 2 icons to complete 1 more application.
+        Step 1 completes a
+          w: draw at 16 light
+          x: draw at 16 light
+        b needs 1 more icon
+          w: also draw at 24@2x dark
+          x: also draw at 32 light
+        {last_line}
+      """
+
+    expect saved_page().contains("""
+      </ul></li>
+      <li>b needs 1 more icon<ul>
+      <li><b>w</b>: also draw at 24@2x dark</li>
+      <li><b>x</b>: also draw at 32 light</li>
+      </ul></li>
+      {last_item}
+      </ol>
+      """)
   })
 }
 
