@@ -197,11 +197,18 @@ fn counted(count: Int, noun: Str) -> Text {
   if count == 1 { "1 {noun}" } else { "{count} {noun}s" }
 }
 
+fn forms_wanted(name: Name, apps: [Needy]) -> List<Form> {
+  wanted = apps.flat_map(app => app.gaps).filter(gap => gap.0 == name).map(gap => gap.1)
+  Set.of(wanted).keys().sorted_by(form => (form.size, form.scale, form.variant is :dark))
+}
+
+fn written(forms: [Form]) -> Text {
+  forms.map(form => "{form.size}@{form.scale}x {form.variant.name}".replace("@1x", "")).join(", ")
+}
+
 fn icon_line(all: [Theme], name: Name, done: [Needy]) -> Text {
-  wanted = done.flat_map(app => app.gaps).filter(gap => gap.0 == name).map(gap => gap.1)
-  forms = Set.of(wanted).keys().sorted_by(form => (form.size, form.scale, form.variant is :dark))
-  written = forms.map(form => "{form.size}@{form.scale}x {form.variant.name}".replace("@1x", ""))
-  line = "{name}: draw at {written.join(", ")}"
+  forms = forms_wanted(name, done)
+  line = "{name}: draw at {written(forms)}"
   warning = warning_for(all, name, forms.map(form => form.variant)) else return line
   "{line} ({warning})"
 }
@@ -244,6 +251,10 @@ pub fn plan(world: World, goal: Goal) -> List<Text> {
   for count in 1..=Word.all.size {
     for app in apps.filter(each => each.beyond(icons).size == count) {
       lines.push("{app.id} needs {counted(count, "more icon")}")
+      for name in icons.sorted() {
+        others = forms_wanted(name, [app]).filter(form => not forms_wanted(name, done).has(form))
+        if not others.is_empty() { lines.push("{name}: also draw at {written(others)}") }
+      }
     }
   }
 

@@ -312,16 +312,17 @@ test "the report and the page have the model's plan, in any order of the files' 
 // A step of the plan, as read back from the report.
 data Step { completes: List<Text>, icons: List<Entry> = [] }
 
-fn Run.steps(self) -> List<Step> {
-  var steps = List<Step>()
+// Returns each of the plan's lines, with the icons under it.
+fn Run.plan_entries(self) -> List<(Text, List<Entry>)> {
+  var entries = List<(Text, List<Entry>)>()
   for line in @section("Plan") {
-    if line.starts_with("Step ") {
-      steps.push(Step { completes: listed_after("completes ", line) })
+    (name, some(rest)) = line.cut(':') else {
+      entries.push((line, []))
+      continue
     }
 
-    (name, some(rest)) = line.cut(':') else continue
     (forms, warning) = rest.cut_text(" (")
-    steps[steps.size - 1].icons.push(Entry {
+    entries[entries.size - 1].1.push(Entry {
       name: Name(name),
       completes: [],
       others: [],
@@ -330,7 +331,13 @@ fn Run.steps(self) -> List<Step> {
     })
   }
 
-  steps
+  entries
+}
+
+fn Run.steps(self) -> List<Step> {
+  @plan_entries()
+    .filter(entry => entry.0.starts_with("Step "))
+    .map(((line, icons)) => Step { completes: listed_after("completes ", line), icons })
 }
 
 test "after any step of a plan, what it has named is complete, and so is all that was" (seed: u32) {
@@ -361,6 +368,24 @@ test "a plan keeps to its limit, and by the drawing list, nothing else would fit
     for app in done.apps_where(each => not each.is_complete() and each.count(:unknown) == 0) {
       lacking = left.count(entry => entry.completes.has(app) or entry.others.has(app))
       expect completed.has(app) or planned.size + lacking > goal.max_icons
+    }
+  })
+}
+
+test "the steps, a short application's own lines and the icons that it counts complete it" (
+  seed: u32,
+) {
+  for_some_plans(seed, (world, goal, edit _rng) => {
+    done = run(world, goal)
+    planned = done.steps().flat_map(step => step.icons)
+    left = done.drawing_list().filter(entry => not planned.any(icon => icon.name == entry.name))
+    for (line, own) in done.plan_entries() {
+      (app, some(rest)) = line.cut_text(" needs ") else continue
+      counted = left.filter(entry => (entry.completes + entry.others).any(id => id == app))
+      expect rest.starts_with("{counted.size} more icon")
+
+      next = run(with_drawn(world, planned + own + counted))
+      expect next.apps_where(each => each.is_complete()).has(app)
     }
   })
 }
