@@ -19,6 +19,16 @@ pub data Form { size: IconSize, scale: Scale, variant: Variant }
 
 pub fn Form.sort_key(self) -> (Int, Int, Int) { (@size, @scale, Int(@variant)) }
 
+// Sorts the forms, and drops any repeats.
+pub fn in_order(forms: [Form]) -> List<Form> {
+  claim every form in forms { result.has(form) }
+  claim every form in result { forms.has(form) }
+
+  var sorted = forms.sorted_by(form => form.sort_key())
+  sorted.dedup()
+  sorted
+}
+
 // A drawing with no variant suits both. One with a `max_size` is scalable, and covers the sizes
 // from `size` to `max_size` at every scale.
 pub data Drawing {

@@ -382,6 +382,7 @@ test "an icon in a plan is warned of by the variants on its own line" {
         Step 1 completes mail
           bin: draw at 32 light (light only: in dark it's an alias of trash)
         files needs 1 more icon
+          bin: also draw at 16 dark
       """
 
     expect plan_in(run_command("{command} --plan 2")) == """

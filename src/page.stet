@@ -3,9 +3,9 @@ import markup
 import ./coverage { Answer, Coverage }
 import ./excerpts { EntryLimit, Excerpt }
 import ./pictures { Pictures }
-import ./plans { Plan }
+import ./plans { Extra, Plan }
 import ./ranking { Icon, Suggestion }
-import ./report
+import ./report { LeftOut }
 import ./resolve { Pick, Status }
 import ./survey { Survey }
 import ./themes { Lineage }
@@ -62,14 +62,23 @@ fn plan_section(plan: Plan, top: EntryLimit?) -> Html {
     items.push("<li>{report.describe_step(at, step)}<ul>\n{icons}</ul></li>\n")
   }
 
-  left_out = report.describe_left_out(plan).map(line => list_item(line))
-  items.append(with_more(excerpts.of(left_out, top)))
+  items.append(with_more(excerpts.of(report.left_out(plan), top).map(app => left_out_item(app))))
   summary = paragraph(report.describe_plan(plan))
   "<h2>Plan</h2>{summary}\n<ol style='list-style: none'>\n{items}</ol>\n"
 }
 
 fn icon_item(icon: Icon) -> Html {
   "<li><b>{icon.name}</b>: draw at {report.describe_drawings(icon)}</li>\n"
+}
+
+fn left_out_item(app: LeftOut) -> Html {
+  if app.extras.is_empty() { return list_item(app.line) }
+  extras = app.extras.map(extra => extra_item(extra))
+  "<li>{app.line}<ul>\n{extras}</ul></li>\n"
+}
+
+fn extra_item(extra: Extra) -> Html {
+  "<li><b>{extra.name}</b>: {report.describe_extra(extra)}</li>\n"
 }
 
 fn suggestion_item(suggestion: Suggestion) -> Html {

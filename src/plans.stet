@@ -24,8 +24,12 @@ pub data Plan {
 // Once these icons and those of the earlier steps are drawn, these applications are complete.
 pub data Step { completes: List<Id>, icons: List<Icon> }
 
-// `lacking` has the icons that the application needs beyond the whole plan.
-pub data Shortfall { id: Id, lacking: Set<Name> }
+// `lacking` has the icons that the application needs beyond the whole plan. `extras` has what else
+// it needs of the plan's own icons, by name.
+pub data Shortfall { id: Id, lacking: Set<Name>, extras: List<Extra> }
+
+// Forms of a planned icon that its line in the plan lacks.
+pub data Extra { name: Name, forms: List<Form> }
 
 // An incomplete application that can be planned.
 data Candidate { id: Id, needs: Map<Name, List<Form>> }
@@ -51,7 +55,7 @@ pub fn make(goal: Goal, apps: [Coverage], unread: [Id], lineage: Lineage) -> Pla
   picked = picking.pick(needs, goal.max_icons, first)
   forms = forms_to_draw(candidates, picked)
   steps = picked.rounds.map(round => step_for(round, candidates, forms, lineage))
-  short = shortfalls(candidates, picked)
+  short = shortfalls(candidates, picked, planned_forms(steps))
   proof steps_are_sound(candidates, needs, picked, forms, steps, goal, apps, lineage)
   proof nothing_else_fits(candidates, needs, picked, forms, steps, short, goal, apps, lineage)
 
@@ -186,7 +190,22 @@ fn step_for(
   }
 }
 
-fn shortfalls(candidates: [Candidate], picked: Picker) -> List<Shortfall> {
+fn planned_forms(steps: [Step]) -> Set<(Name, Form)> {
+  var planned = Set<(Name, Form)>()
+  for step in steps {
+    for icon in step.icons {
+      for form in icon.forms { planned.add((icon.name, form)) }
+    }
+  }
+
+  planned
+}
+
+fn shortfalls(
+  candidates: [Candidate],
+  picked: Picker,
+  planned: Set<(Name, Form)>,
+) -> List<Shortfall> {
   require picked.lacking.size == candidates.size
 
   claim every at, lacking in picked.lacking {
@@ -203,9 +222,23 @@ fn shortfalls(candidates: [Candidate], picked: Picker) -> List<Shortfall> {
       }
     }
 
-    if not lacking.is_empty() { short.push(Shortfall { id: candidates[at].id, lacking }) }
+    if lacking.is_empty() { continue }
+    extras = extras_of(candidates[at], lacking, planned)
+    short.push(Shortfall { id: candidates[at].id, lacking, extras })
   }
 
   short.sort_by(each => (each.lacking.size, each.id[..]))
   short
+}
+
+fn extras_of(candidate: Candidate, lacking: Set<Name>, planned: Set<(Name, Form)>) -> List<Extra> {
+  var extras = List<Extra>()
+  for name, needed in candidate.needs {
+    if lacking.has(name) { continue }
+    forms = drawings.in_order(needed.filter(form => not planned.has((name, form))))
+    if not forms.is_empty() { extras.push(Extra { name, forms }) }
+  }
+
+  extras.sort_by(extra => extra.name[..])
+  extras
 }

@@ -57,8 +57,7 @@ pub fn Icon.new(name: Name, wanted: [Form], lineage: Lineage) -> Icon {
   claim every form in wanted { result.forms.has(form) }
   claim every form in result.forms { wanted.has(form) }
 
-  var forms = wanted.sorted_by(form => form.sort_key())
-  forms.dedup()
+  forms = drawings.in_order(wanted)
   Icon { name, warning: alias_at_risk(name, forms, lineage), forms }
 }
 

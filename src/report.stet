@@ -5,7 +5,7 @@ import ./excerpts { EntryLimit, Excerpt }
 import ./loops { Loop }
 import ./names { Id }
 import ./pictures { Pictures }
-import ./plans { Plan, Step }
+import ./plans { Extra, Plan, Step }
 import ./ranking { Icon, Suggestion }
 import ./resolve { Status }
 import ./survey { Survey }
@@ -98,7 +98,14 @@ fn plan_lines(plan: Plan, top: EntryLimit?) -> List<Text> {
     }
   }
 
-  lines + with_more(excerpts.of(describe_left_out(plan), top))
+  lines + with_more(excerpts.of(left_out(plan), top).map(app => left_out_entry(app)))
+}
+
+// An application's lines are one entry, so those after the first carry all of their indentation.
+fn left_out_entry(app: LeftOut) -> Text {
+  var entry = copy app.line
+  for extra in app.extras { entry.add("\n    {extra.name}: {describe_extra(extra)}") }
+  entry
 }
 
 pub fn describe_plan(plan: Plan) -> Text {
@@ -114,11 +121,23 @@ pub fn describe_step(at: Size, step: Step) -> Text {
   "Step {at + 1} completes {list_ids(step.completes)}"
 }
 
-// Returns a line for each application that the plan doesn't complete.
-pub fn describe_left_out(plan: Plan) -> List<Text> {
-  plan.short.map(app => "{app.id} needs {app.lacking.size.with_noun("more icon")}")
-    + plan.unplannable.map(id => "{id} can't be planned, since a file couldn't be read")
+// An application that the plan doesn't complete. `extras` go under its line.
+pub data LeftOut { line: Text, extras: List<Extra> = [] }
+
+pub fn left_out(plan: Plan) -> List<LeftOut> {
+  short = plan.short.map(app => LeftOut {
+    line: "{app.id} needs {app.lacking.size.with_noun("more icon")}",
+    extras: app.extras,
+  })
+
+  unplannable = plan.unplannable.map(id => LeftOut {
+    line: "{id} can't be planned, since a file couldn't be read",
+  })
+
+  short + unplannable
 }
+
+pub fn describe_extra(extra: Extra) -> Text { "also draw at {describe_forms(extra.forms)}" }
 
 // The first name is repeated at the end, as in "a -> b -> a".
 pub fn describe_loop(chain: Loop) -> Text {
@@ -136,11 +155,13 @@ pub fn describe_benefit(suggestion: Suggestion) -> Text {
 
 // Returns the forms to draw the icon in, and then any warning.
 pub fn describe_drawings(icon: Icon) -> Text {
-  forms = icon.forms.map(form => describe_form(form)).join(", ")
+  forms = describe_forms(icon.forms)
   alias = icon.warning else return forms
   listed = alias.variant.other()
   "{forms} ({listed.name} only: in {alias.variant.name} it's an alias of {alias.target})"
 }
+
+fn describe_forms(forms: [Form]) -> Text { forms.map(form => describe_form(form)).join(", ") }
 
 pub fn describe_form(form: Form) -> Text {
   scale = if form.scale == 1 { "" } else { "@{form.scale}x" }
