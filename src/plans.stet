@@ -49,15 +49,24 @@ pub fn make(goal: Goal, apps: [Coverage], unread: [Id], lineage: Lineage) -> Pla
     }
   }
 
+  // Nothing that a short application needs goes unsaid.
+  claim every each in result.short {
+    any app in apps {
+      app.id == each.id and is_accounted_for(app, each, result.steps, lineage)
+    }
+  }
+
   candidates = candidates_in(apps, lineage)
   first = goal.first.filter_map(id => candidates.find_where(each => each.id == id))
   needs = candidates.map(each => Set.of(each.needs.keys()))
   picked = picking.pick(needs, goal.max_icons, first)
   forms = forms_to_draw(candidates, picked)
   steps = picked.rounds.map(round => step_for(round, candidates, forms, lineage))
-  short = shortfalls(candidates, picked, planned_forms(steps))
+  planned = planned_forms(steps)
+  short = shortfalls(candidates, picked, planned)
   proof steps_are_sound(candidates, needs, picked, forms, steps, goal, apps, lineage)
   proof nothing_else_fits(candidates, needs, picked, forms, steps, short, goal, apps, lineage)
+  proof needs_are_told(candidates, planned, steps, short, apps, lineage)
 
   unsure = apps.filter(app => app.count(:unknown) > 0).map(app => app.id)
   Plan { max_icons: goal.max_icons, steps, short, unplannable: (unsure + unread).sorted() }
@@ -106,6 +115,26 @@ pub spec fn is_out_of_reach(
         every icon in step.icons { icon.name != name }
       }
     }
+}
+
+// Whether each of the application's gaps is closed by a step or an extra, or is in a counted icon.
+pub spec fn is_accounted_for(
+  app: Coverage,
+  shortfall: Shortfall,
+  steps: [Step],
+  lineage: Lineage,
+) -> Bool {
+  every answer in app.answers {
+    answer.status() is :own
+      or any step in steps {
+        any icon in step.icons { ranking.closes(icon, answer.request, lineage) }
+      }
+      or any extra in shortfall.extras {
+        ranking.ends_at(answer.request, extra.name, lineage)
+          and extra.forms.has(answer.request.form)
+      }
+      or any name in shortfall.lacking { ranking.ends_at(answer.request, name, lineage) }
+  }
 }
 
 // They're sorted by id, which settles the picker's ties.
@@ -191,6 +220,8 @@ fn step_for(
 }
 
 fn planned_forms(steps: [Step]) -> Set<(Name, Form)> {
+  claim every pair in result { is_planned(pair.0, pair.1, steps) }
+
   var planned = Set<(Name, Form)>()
   for step in steps {
     for icon in step.icons {
@@ -214,6 +245,12 @@ fn shortfalls(
     }
   }
 
+  claim every each in result {
+    any candidate in candidates {
+      candidate.id == each.id and is_told(candidate, each.lacking, each.extras, planned)
+    }
+  }
+
   var short = List<Shortfall>()
   for at, lacking in picked.lacking {
     invariant every i in 0..at {
@@ -232,6 +269,8 @@ fn shortfalls(
 }
 
 fn extras_of(candidate: Candidate, lacking: Set<Name>, planned: Set<(Name, Form)>) -> List<Extra> {
+  claim is_told(candidate, lacking, result, planned)
+
   var extras = List<Extra>()
   for name, needed in candidate.needs {
     if lacking.has(name) { continue }

@@ -289,3 +289,52 @@ proof fn nothing_else_fits(
     }
   }
 }
+
+spec fn is_planned(name: Name, form: Form, steps: [Step]) -> Bool {
+  any step in steps {
+    any icon in step.icons { icon.name == name and icon.forms.has(form) }
+  }
+}
+
+// Whether each form that the candidate needs is counted, planned or an extra.
+spec fn is_told(
+  candidate: Candidate,
+  lacking: Set<Name>,
+  extras: [Extra],
+  planned: Set<(Name, Form)>,
+) -> Bool {
+  every name, forms in candidate.needs {
+    every form in forms {
+      lacking.has(name)
+        or planned.has((name, form))
+        or any extra in extras { extra.name == name and extra.forms.has(form) }
+    }
+  }
+}
+
+// A candidate's needs are its application's gaps, so what's told of them is told of those.
+proof fn needs_are_told(
+  candidates: [Candidate],
+  planned: Set<(Name, Form)>,
+  steps: [Step],
+  short: [Shortfall],
+  apps: [Coverage],
+  lineage: Lineage,
+) {
+  require every each in candidates {
+    any app in apps { describes(each, app, lineage) }
+  }
+
+  require every pair in planned { is_planned(pair.0, pair.1, steps) }
+  require every each in short {
+    any candidate in candidates {
+      candidate.id == each.id and is_told(candidate, each.lacking, each.extras, planned)
+    }
+  }
+
+  claim every each in short {
+    any app in apps {
+      app.id == each.id and is_accounted_for(app, each, steps, lineage)
+    }
+  }
+}
