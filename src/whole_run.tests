@@ -4,7 +4,7 @@ import json
 import random { Rng }
 import web
 import ./coverage { Application, Coverage }
-import ./drawings { Drawing, Variant }
+import ./drawings { Drawing, Form, Variant }
 import ./excerpts { EntryLimit }
 import ./fetch { Server }
 import ./helpers
@@ -151,6 +151,18 @@ test "the report and the page give every loop in the themes that were read, and 
     expect done.section("Alias loops") == expected
     expect done.page_section("Alias loops") == expected
   })
+}
+
+test "the headline writes both of its counts with commas" {
+  request = Request { name: "x", form: Form { size: 16, scale: 1, variant: :light } }
+  apps = List.filled_by(1500, n => Application {
+    id: Id("app{n}"),
+    requests: if n < 1234 { [] } else { [request] },
+  })
+
+  done = run(World { themes: helpers.themes_of([""]), silent: none, apps })
+  headline = "t0 completes 1,234 of 1,500 applications."
+  expect done.text.lines()[0] == headline and done.html.contains("<p>{headline}</p>")
 }
 
 // An entry of the drawing list, as read back from the report. `others` are only helped.
