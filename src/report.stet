@@ -38,7 +38,7 @@ pub fn describe_more(count: Size) -> Text { "and {count.with_commas()} more" }
 
 // Returns the lines that head a report.
 pub fn summary(found: Survey) -> List<Text> {
-  complete = found.apps.count(app => app.is_complete())
+  complete = found.apps.count(app => app.is_complete()).with_commas()
   total = found.apps.size.with_noun("application", "applications")
   var lines: List<Text> = [
     "{found.theme} completes {complete} of {total}.",
