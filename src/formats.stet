@@ -22,6 +22,9 @@ pub type Picture = viewable(Format, List<u8>) | xpm
 
 // Unpacks a gzipped SVG. Returns none for a file that's neither viewable nor an XPM.
 pub fn picture_in(take file: List<u8>) -> Picture? {
+  // Whatever one file holds, the run goes on to the others.
+  claim never panics
+
   if file.starts_with("/* XPM */") { return :xpm }
   if file is [0x1f, 0x8b, ..] {
     unpacked = gzip.decompress(file, max_output: max_unpacked_bytes) catch _ { return none }
