@@ -1,6 +1,6 @@
 #!/usr/bin/env python3
 """Runs the built program on a whole desktop's worth of icons, against a server that hangs, on the
-largest gzipped SVG, and on a plan for 1,000 applications, with and without --top."""
+largest pictures, and on plans for 1,000 applications, with and without --top."""
 import gzip
 import json
 import os
@@ -39,7 +39,7 @@ for n in range(APPS):
     numbers.append(2 * n + 1 if n % 2 else ICONS - 1)
     files[f"/apps/app{n}/icons.json"] = {"icons": [{"name": f"icon-{i}", "size": 16} for i in numbers]}
 
-hanging = set()
+hanging, without_length = set(), set()
 
 
 class Handler(BaseHTTPRequestHandler):
@@ -55,7 +55,10 @@ class Handler(BaseHTTPRequestHandler):
         if not isinstance(body, bytes):
             body = json.dumps(body).encode()
         self.send_response(200)
-        self.send_header("Content-Length", str(len(body)))
+        if self.path in without_length:
+            self.send_header("Connection", "close")
+        else:
+            self.send_header("Content-Length", str(len(body)))
         self.end_headers()
         self.wfile.write(body)
 
@@ -112,6 +115,34 @@ assert packed.stdout.count("can't read") == 1 and "the picture art/16/2.svg: " i
 [saved] = os.listdir("out/pictures")
 assert saved.endswith(".svg") and open(f"out/pictures/{saved}", "rb").read() == largest
 
+# No picture of nearly 16 MiB holds up the others, however it's made, and with a length or without.
+ROOM = (16 << 20) - 4096
+root = b'<svg xmlns="http://www.w3.org/2000/svg"'
+png = b"\x89PNG\r\n\x1a\n\0\0\0\0IHDRcrc." + b"\0\0\0\0IDATcrc." * (ROOM // 12) + b"\0\0\0\0IENDcrc."
+doubling = b"".join(b'<!ENTITY e%d "&e%d;&e%d;">' % (n + 1, n, n) for n in range(90))
+defaults = b"".join(b' xmlns:p%d CDATA "u"' % n for n in range(300_000))
+sound = [
+    root + b">" + b"<g>" * (ROOM // 7) + b"</g>" * (ROOM // 7) + b"</svg>",
+    root + b"".join(b' p%d:a="" xmlns:p%d="u"' % (n, n) for n in range(500_000)) + b"/>",
+    b"<!DOCTYPE svg [<!ATTLIST " + b"g" * (ROOM // 2) + defaults + b">]>" + root + b"/>",
+    png,
+]
+broken = [picture[:-1] for picture in sound] + [
+    b'<!DOCTYPE svg [<!ENTITY e "&e;">]><svg xmlns="&e;"/>'.ljust(ROOM),
+    (b'<!DOCTYPE svg [<!ENTITY e0 "">' + doubling + b']><svg xmlns="&e90;"/>').ljust(ROOM),
+    b"\xff\xd8\xff" + b"\xff\0" * (ROOM // 2),
+]
+paths = [f"art/16/{2 * n}.svg" for n in range(len(broken + sound))]
+files.update((f"/themes/{path}", picture) for path, picture in zip(paths, broken + sound))
+files["/apps/app0/icons.json"] = {"icons": [{"name": f"icon-{2 * n}", "size": 16} for n in range(len(paths))]}
+for _ in range(2):
+    mixed = run()
+    assert mixed.returncode == 3, mixed.stderr
+    assert mixed.stdout.count("can't read") == len(broken)
+    assert all(f"{path}: it isn't a picture" in mixed.stdout for path in paths[: len(broken)])
+    assert {open(f"out/pictures/{name}", "rb").read() for name in os.listdir("out/pictures")} == set(sound)
+    without_length.update(f"/themes/{path}" for path in paths)
+
 
 def timed(*options):
     """Returns the run's processor time, which a slow disk doesn't disturb, and its report."""
@@ -153,3 +184,13 @@ for stride in (1, REQUESTS_PER_APP):
     _, brief = timed("--plan", str(total), "--top", "3")
     assert f"Plan:\n{plan}\n\n" in brief and brief.endswith(f"\n  and {total - 3:,} more\n")
     assert f">and {total - 3:,} more</li>" in open("out/index.html").read()
+
+# All but the first application want every planned icon in a size of their own, and one more icon.
+for n in range(PLANNED_APPS):
+    icons = [{"name": f"icon{i}", "size": 16 + n} for i in range(REQUESTS_PER_APP + min(n, 1))]
+    files[f"/apps/app{n:03}/icons.json"] = json.dumps({"icons": icons}).encode()
+_, planned = timed("--plan", str(REQUESTS_PER_APP))
+extras = (PLANNED_APPS - 1) * REQUESTS_PER_APP
+assert "  app999 needs 1 more icon\n    icon0: also draw at 1015 light\n" in planned
+assert planned.count(": also draw at ") == extras
+assert open("out/index.html").read().count(": also draw at ") == extras
