@@ -1,10 +1,7 @@
 # Notes
 
 ## Open questions
-- Should `--top` be allowed to hide alias loops, or pictures that couldn't be read? Its ticket cuts
-  every section, but doesn't mention rules 3 and 7, which that would break. So for now the rules
-  win: Alias loops is never cut, and Incomplete names every such picture. A theme with many of
-  either still gives a long report.
+None.
 
 ## Rules that must always hold
 1. The same indexes always select the same icon, whatever order they arrive in.
@@ -14,7 +11,8 @@
    Unless it has a warning, that's so for drawings with no variant too.
 5. A parent theme is fetched only when a request needs it.
 6. The preview never overwrites or removes my own files, whatever a server sends.
-7. A picture that's selected is shown, marked as an XPM, or named under Incomplete.
+7. A selected picture is sound and shown, marked as an XPM, or named under Incomplete. One picture's
+   bad contents never cost me another.
 8. If I draw a plan's icons as it describes them, and stop after any step, every application named
    in the steps so far is complete, and those that were complete still are. Where an icon has no
    warning, that's so for drawings with no variant too.
@@ -23,6 +21,9 @@
 10. With `--top`, each entry that I see is exactly as it is without it, and the entries shown and the
     "more" add up to the whole section.
 11. `--top` changes neither what's fetched, nor which icons are planned, nor the exit code.
+12. `--top` hides no alias loop, and no picture that couldn't be read.
+13. All that a short application needs is in the plan's steps, under its own line, or among the icons
+    that its line counts.
 
 ## Other rules
 - Both servers serve plain JSON files, so any static web server will do.
@@ -55,8 +56,6 @@
 - In a plan, an application needs the icons under which the drawing list names it. A step completes
   every application whose last needed icon it adds, and an icon has only the sizes, scales and
   variants that the steps' applications need. Its warning goes by those variants.
-- An application that's still short isn't counted as needing an icon that's in the plan, even if it
-  wants another size or variant of it.
 - A plan fetches nothing more, and changes neither the rest of the report nor the exit code.
 - `--plan` and `--top` may each be given only once, and N has to fit in a signed 64-bit integer.
   `--first` may name an application twice.
@@ -73,17 +72,24 @@
   includes a part that some servers would read as . or .., such as `..;` or `%2e`.
   Unknown fields are ignored. Any file over 16 MiB is unreadable, which is the HTTP client's limit.
 - One bad entry makes a whole index unreadable, since skipping it could change what's selected. If
-  the fault is in an icon or an alias, even as a syntax error, the message names that one as well,
-  with JSON's escapes for control characters. A message that the file ends too soon names none.
+  the fault is inside an icon or an alias, even as a syntax error, the message names that one as
+  well, with JSON's escapes for control characters. A message that the file ends too soon names none.
 - A file is tried up to three times, and redirects are followed only below the server's URL. Icon
   lists and pictures are asked for in batches of 32, and a batch with no answer at all ends that.
-  A 429, 502, 503, 504 or 507 counts as no answer.
+  A reply that arrives whole is an answer, even if it can't be used, and so is one that's too large.
+  A timeout, a failed connection, a reply that breaks off or isn't valid HTTP, and any reply with a
+  429, 502, 503, 504 or 507 count as no answer.
 - A picture that can't be read makes the report incomplete, but doesn't change what's selected. So
-  does one whose contents aren't SVG, PNG, JPEG, GIF, WebP, AVIF, BMP, ICO or XPM, whatever its
-  name, and a gzipped one that's damaged, holds anything but an SVG or unpacks to over 16 MiB.
+  does one that isn't sound, and a gzipped one that's damaged, holds anything but a sound SVG or
+  unpacks to over 16 MiB.
+- An SVG isn't sound if it has text or another element outside its root, if a tag can't be read, or
+  if it's in UTF-32, since browsers show none of those. Its DOCTYPE can give its namespace, by an
+  entity or an attribute's default. A prefix with such a default counts as declared in every element.
+- A PNG needs its header and some pixel data, and may have other bytes after its end marker. A JPEG's
+  header ends with the segment that gives its size, and a GIF's is its first 13 bytes. A file with no
+  zero byte is text, so it can only be an SVG or an XPM.
 - An XPM is a file that begins with `/* XPM */`. It isn't converted or saved, and doesn't change the
   exit code.
-- A picture from a server that gives no length is trusted.
 - A preview is marked by its .icon-coverage file. Each run, even an incomplete one, replaces its
   index.html, its drawing-list.txt and the pictures that the program saved, and leaves other files.
   A file counts as such a picture only while its name is the hash of its contents. Links inside it are

@@ -39,9 +39,22 @@ A DRAWING is `{"file": "24/folder.svg", "size": 24, "scale": 2, "variant": "dark
 out. With no `variant`, a request is for light, and a drawing suits both. `parents` and `aliases`
 are optional.
 
+An error in an index names the icon or alias that it's in. A syntax error that falls between two
+icons may name neither.
+
 A picture's contents decide its format, whatever its name. A gzipped SVG is unpacked, up to 16 MiB.
-An XPM's tile says "XPM, not shown". If a server gives no length for a picture, it's trusted, so one
-that's cut short is saved with no warning.
+An XPM's tile says "XPM, not shown". Any other picture is saved only if it's sound, whether or not
+the server gives its length, and is otherwise named under Incomplete:
+
+- An SVG is sound when its outermost element is `svg` in the SVG namespace, every element is closed
+  in order, every prefix is declared, and any XML declaration comes first. Words in comments or text
+  make no difference.
+- A PNG is sound when it's whole, through to its end marker.
+- A JPEG, GIF, WebP, AVIF, BMP or ICO needs only a whole header. Plain text never passes for one.
+
+**Other damage may go unnoticed, and leave a blank tile with no warning.** That includes a PNG's
+spoiled pixels, a JPEG that's cut short after its header, and bad markup inside an SVG's entities.
+Files that an SVG refers to are neither fetched nor checked.
 
 ## How a name is resolved
 1. Themes are searched in order: the artist's, then each parent followed by its own ancestors. A
@@ -88,6 +101,13 @@ An icon's line has what the applications of all the steps need of it, and any wa
 line. You can stop after any step. An application can't be planned if it has an unknown request, or
 its list couldn't be read.
 
+An application that's still short has a line that counts the icons it needs beyond the plan. Under
+that, by name, come any planned icons that it wants in a size, scale or variant that the plan lacks.
+These lines have no warnings:
+
+    b needs 1 more icon
+      x: also draw at 32 light
+
 ## Seeing only the top of a long report
 `--top N` shows each section's first N entries, and then a line such as "and 259 more". An entry is
 a line with any lines indented under it. The saved report and the page's lists are cut in the same
@@ -96,7 +116,7 @@ way, but the page keeps every application's pictures. These always stay:
 - The lines above the first section, and the table's heading.
 - The plan's first line and its steps. Only the lines after them are cut.
 - **Every alias loop, and every picture under Incomplete,** so those two sections can have more than
-  N entries. Hiding them would break rules 3 and 7 below.
+  N entries.
 
 ## What's proved, and what's tested
 The numbers are those of the rules in NOTES.md. The proofs cover calls that return. They start from
@@ -134,9 +154,11 @@ and the page put those values into the right words.
    run saved. That relies on Stet's file library, and an edit made between the reading and the
    removal is lost. Only tested: recognizing such a picture, whose name is the hash of its contents;
    links and folders in the way; crashes; failing disks; and two runs at once.
-7. **A selected picture is shown, marked as an XPM or reported.** Proved: `--top` cuts no picture
-   from Incomplete. The rest is only tested, and doesn't always hold: a file that begins like a
-   picture is saved with no warning, even if it's damaged or isn't one (see REVIEWS.md).
+7. **A selected picture is sound and shown, marked as an XPM or reported, and costs no other.**
+   Proved: checking a picture never panics, whatever it holds. A reply that the HTTP client got
+   whole counts as an answer, even if it can't be used, unless its status says that the server is
+   busy. Only tested: which pictures are sound, that each is shown, marked or reported, that
+   checking one ends in good time, and that it gives up only after a batch with no answer.
 8. **A plan keeps its promise after any step.** Proved: if the artist adds drawings that cover the
    lines of the steps so far, then each application that those steps name is complete, and so is
    each that was complete before. As in rule 4, they may have no variant unless the icon has a
@@ -153,13 +175,18 @@ and the page put those values into the right words.
     first N entries, unchanged, and the count is of all the others. Only tested: which lines are a
     section's entries, and that the report and the page use the cut lists.
 11. **`--top` changes neither what's fetched, the plan nor the exit code.** This is only tested.
+12. **`--top` hides no loop or unread picture.** Proved: it cuts no picture from Incomplete. The
+    loops are only tested.
+13. **Nothing that a short application needs goes unsaid.** Proved: each of its requests that isn't
+    *own* has its size, scale and variant in a step or under the application's line, or else is for
+    an icon that the line counts. Only tested: that drawing all of those completes it, and that the
+    lines under it are in order and have nothing needless.
 
 The choice among an icon's drawings is proved too. A light request never gets a dark drawing, or the
 other way round. A drawing made for the size and scale wins, or else the nearest in pixels. A tie
 goes to the larger, then to one made for the variant, then to one that isn't scalable.
 
 Any tie after that, how a name is shortened and which status is shown are only tested, against the
-plain model in src/model.tests. Reading JSON, naming an index's bad entry, telling a picture's
-format, unpacking it, and giving up on a server that has stopped answering are only tested too.
+plain model in src/model.tests. Reading JSON and naming an index's bad entry are only tested too.
 
 Checked at run time: it connects only to the two servers, and writes only in `--out`.
