@@ -171,6 +171,10 @@ test "a run that can't start says which argument or file is to blame" {
       ("{command} --timeout 0s", 2, "--timeout"),
       ("{command} --timeout 1s --plan 4 --first files --first mail", 1, "applications"),
       ("{command} --first mail", 2, "--first"),
+      ("{command} --timeout 1s --plan 2 --first a --top 1", 1, "applications"),
+      ("{command} --plan 2 --plan 3", 2, "--plan"),
+      ("{command} --plan 2 --top 2.5", 2, "--top"),
+      ("{command} --first a --top 1", 2, "--first"),
     )
     if exit_code == 1 { set_peer("apps", :down) }
     run = run_command(line)
