@@ -20,13 +20,17 @@ It prints a table of the applications, any alias loops, and the drawing list, wh
 
 The folder gets that report as drawing-list.txt, and an index.html that shows each application's
 icons at their sizes, on light or dark. It has to be new, empty or an earlier preview. Your own files
-in a preview are left alone, but its page and its drawing list are replaced each time.
+in a preview are left alone, but its page and its drawing list are replaced each time, so edits to
+those two are lost, with no warning.
 
 `--timeout 30s` changes how long each try at a file may take, from 10 s. The exit code is 0 for a
 whole report, 1 for none, 2 for a bad command line, and 3 for a report that names files which
-couldn't be read.
+couldn't be read. An alias loop, an XPM or a parent that doesn't exist still leaves a report whole.
+The report names such a parent.
 
 ## What the servers hold
+Both hold plain files, so any static web server will do.
+
 | Server | Path | Contents |
 |-|-|-|
 | `--apps` | /index.json | `{"applications": ["editor"]}` |
@@ -43,8 +47,8 @@ An error in an index names the icon or alias that it's in. A syntax error that f
 icons may name neither.
 
 A picture's contents decide its format, whatever its name. A gzipped SVG is unpacked, up to 16 MiB.
-An XPM's tile says "XPM, not shown". Any other picture is saved only if it's sound, whether or not
-the server gives its length, and is otherwise named under Incomplete:
+An XPM isn't converted or saved, and its tile says "XPM, not shown". Any other picture is saved only
+if it's sound, whether or not the server gives its length, and is otherwise named under Incomplete:
 
 - An SVG is sound when its outermost element is `svg` in the SVG namespace, every element is closed
   in order, every prefix is declared, and any XML declaration comes first. Words in comments or text
@@ -63,7 +67,9 @@ Files that an SVG refers to are neither fetched nor checked.
    target is looked up in the same way, from the artist's theme.
 3. If the aliases loop or lead nowhere, the nearest drawing of any name along the way is used.
 4. If there's none, the name loses its last word (folder-inbox becomes folder) and is tried again.
-5. Of that theme's drawings, one for the size and scale wins, or else the nearest in pixels.
+   So a parent's specific icon beats the artist's generic one.
+5. Of that theme's drawings, one for the size and scale wins, or else the nearest in pixels. A tie
+   goes to the larger, then to one made for the variant, then to one that isn't scalable.
 
 A request ends up *own*, *wrong size* (the artist's, but resized), *generic* (the artist's, for a
 shortened name), *borrowed* (a parent's), *missing*, or *unknown* (it depends on a theme that
@@ -77,7 +83,8 @@ variant would override that alias. So its line ends with a warning, in the repor
 
 ## Planning for only so many icons
 `--plan N` adds a plan of at most N icons to the report and the page, just before the drawing list.
-An icon counts once, however many sizes it needs. For the demo, `--plan 2` gives:
+It fetches nothing more, and changes neither the rest of the report nor the exit code. An icon counts
+once, however many sizes it needs. For the demo, `--plan 2` gives:
 
     Plan:
       Draw 1 icon to complete 2 more applications.

@@ -107,7 +107,7 @@ pub fn choose(drawings: [Drawing], form: Form) -> Drawing? {
     every other in drawings { not (other.suits(form.variant) and other.fits(form)) }
   }
 
-  // The nearest in pixels wins, and a tie goes as NOTES.md says.
+  // The nearest in pixels wins, and a tie goes as README.md says.
   claim if result is some(best) {
     every other in drawings {
       if other.suits(form.variant) { not is_better(other, best, form) }
