@@ -175,6 +175,10 @@ test "a run that can't start says which argument or file is to blame" {
       ("{command} --plan 2 --plan 3", 2, "--plan"),
       ("{command} --plan 2 --top 2.5", 2, "--top"),
       ("{command} --first a --top 1", 2, "--first"),
+      ("{command} --timeout 0s --timeout 1s", 1, "applications"),
+      ("{command} --top=3 --top=3", 2, "--top"),
+      (command.replace(peer_address("apps"), "ftp://127.0.0.1/apps"), 2, "--apps"),
+      ("{command} --timeout 1s --plan 9223372036854775807 --first a --first a", 1, "applications"),
     )
     if exit_code == 1 { set_peer("apps", :down) }
     run = run_command(line)
@@ -434,6 +438,21 @@ test "a short application is told what else it wants of the plan's icons, even w
   })
 }
 
+test "the names in a short application's lines are escaped on the page, and not in the report" {
+  with_servers(command => {
+    Peers.files["themes/art/index.json"] = `{"icons": {}}`
+    serve_apps(["a <i>", "b&c y <i>:32"])
+    run = run_command("{command} --plan 1")
+    expect run.exit_code == 0
+    expect run.stdout.contains("\n  b&c needs 1 more icon\n    <i>: also draw at 32 light\n")
+    expect saved_page().contains("""
+      <li>b&amp;c needs 1 more icon<ul>
+      <li><b>&lt;i&gt;</b>: also draw at 32 light</li>
+      </ul></li>
+      """)
+  })
+}
+
 test "the applications that I name go first, if they fit" {
   with_servers(command => {
     serve_four_apps()
@@ -584,6 +603,24 @@ test "a section with no more than N entries is whole" {
   })
 }
 
+test "an entry's second line is indented the same when its number has two digits" {
+  with_servers(command => {
+    Peers.files["themes/art/index.json"] = `{"icons": {}}`
+    serve_apps(["editor i01 i02 i03 i04 i05 i06 i07 i08 i09 i10 i11"])
+    run = run_command("{command} --top 10")
+    expect run.exit_code == 0
+    expect run.stdout.ends_with("""
+
+        9. i09: helps editor
+             draw at 16 light
+        10. i10: helps editor
+             draw at 16 light
+        and 1 more
+
+      """)
+  })
+}
+
 test "a hidden row still sets the width of the table's columns" {
   with_servers(command => {
     serve_apps(["ed", "spreadsheet"])
@@ -657,6 +694,28 @@ test "applications that are short and those that can't be planned are counted to
              draw at 16 light
         and 4 more
 
+      """
+  })
+}
+
+test "a short application is one entry, however many lines are under it" {
+  with_servers(command => {
+    Peers.files["themes/art/index.json"] = `
+      {"icons": {"x": [{"file": "x.svg", "size": 48, "variant": "light"}]}, "aliases": {"x": "z"}}
+      `
+    serve_apps(["a x", "b y x:32"])
+    Peers.files["apps/index.json"] = `{"applications": ["a", "b", "c", "d"]}`
+    run = run_command("{command} --plan 1 --top 2")
+    expect run.exit_code == 3
+    expect plan_in(run) == """
+      Plan:
+        Draw 1 icon to complete 1 more application.
+        Step 1 completes a
+          x: draw at 16 light (light only: in dark it's an alias of z)
+        b needs 1 more icon
+          x: also draw at 32 light
+        c can't be planned, since a file couldn't be read
+        and 1 more
       """
   })
 }
@@ -784,6 +843,18 @@ test "a second run removes the pictures that are no longer used, and nothing els
     expect run_command(command).exit_code == 0
     expect shown_pictures() == redrawn_pictures
     expect read_file(borrowed) is none and read_file("out/pictures/sketch.svg") == "mine"
+  })
+}
+
+test "an earlier preview's .jpeg is removed, but not a file with an extension that no run gives" {
+  with_servers(command => {
+    serve_apps(["clock"])
+    expect run_command(command).exit_code == 0
+    stem = "out/pictures/ba7816bf8f01cfea414140de5dae2223"
+    for extension in ["jpeg", "jpg", "bmp"] { write_file("{stem}.{extension}", "abc") }
+
+    expect run_command(command).exit_code == 0
+    expect saved_files() == ["{stem}.bmp"]
   })
 }
 
