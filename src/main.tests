@@ -6,6 +6,7 @@ import server/scenarios {
 }
 import ./helpers
 import ./model
+import ./reading { files_in, more_item, page_section, section, tiles_in }
 
 with scenarios
 
@@ -91,6 +92,34 @@ fn with_servers(scene: fn(Str)) {
   scenarios.run(main, autostart: false, () => scene(command))
 }
 
+// ## What a run saved
+
+fn has_saved_page() -> Bool { read_file("out/index.html") is not none }
+
+fn saved_page() -> Text { read_file("out/index.html") else panic("no page was saved") }
+
+// Returns the page's tile for an icon that's requested once.
+fn tile_of(name: Str) -> Text {
+  tiles = tiles_in(saved_page())
+  tiles.first_where(tile => tile.contains("<b>{name}</b>")) else panic("it has no tile")
+}
+
+// Returns the files that the saved page shows, each once.
+fn shown_files() -> List<Text> {
+  if has_saved_page() { files_in(saved_page()).map(file => "out/{file}") } else { [] }
+}
+
+// Returns each shown picture's path on the server.
+fn shown_pictures() -> List<Text> {
+  shown_files().map(file => helpers.label_of(read_file(file) else "") else "lost")
+}
+
+// Returns every file in the folder of pictures.
+fn saved_files() -> List<Text> {
+  all = main_host().edit_disk(disk => disk.files.keys())
+  all.filter_map(path => "out/pictures/{try path.cut_text("out/pictures/").1}")
+}
+
 // ## The report
 
 test "it prints the report, and leaves alone a parent that isn't needed" {
@@ -117,7 +146,7 @@ test "a parent that doesn't answer leaves its icons unknown" {
     expect run.exit_code == 3 and run.stderr.contains("incomplete")
     expect run.stdout.contains("can't read the theme base: ")
     expect run.stdout.contains("editor    0           0        0         0        0        1\n")
-    expect run.stdout.ends_with("Drawing list:\n  1. save: helps mail\n       draw at 32 light\n")
+    expect section(run.stdout, "Drawing list") == "1. save: helps mail\n     draw at 32 light"
   })
 }
 
@@ -212,7 +241,7 @@ test "a bad drawing in a parent's index is reported with its icon's name" {
   with_servers(command => {
     Peers.files["themes/base/index.json"] = bad_size_index
     run = run_command(command)
-    line = problems_in(run)[0]
+    line = Text(section(run.stdout, "Incomplete").lines()[0])
     expect run.exit_code == 3 and line.starts_with("can't read the theme base: ")
     expect tells_of_bad_size(line)
   })
@@ -237,10 +266,6 @@ fn serve_only(app: Str, requests: [Text]) {
   Peers.files["apps/{app}/icons.json"] = "\{\"icons\": [{requests.join(", ")}]}"
 }
 
-fn drawing_list_in(run: CommandResult) -> Text {
-  Text(run.stdout.cut_text("Drawing list:\n").1 else "")
-}
-
 const inbox_index = `
   {"aliases": {"inbox": "folder"},
    "icons": {"folder": [{"file": "folder.svg", "size": 24}],
@@ -248,7 +273,7 @@ const inbox_index = `
   `
 
 const light_inbox = `{"name": "inbox", "size": 32}`
-const inbox_line = "       draw at 32 light (light only: in dark it's an alias of folder)\n"
+const inbox_line = "     draw at 32 light (light only: in dark it's an alias of folder)"
 
 test "the list warns me when a drawing with no variant would override an alias" {
   with_servers(command => {
@@ -256,7 +281,7 @@ test "the list warns me when a drawing with no variant would override an alias" 
     serve_only("mail", [light_inbox, `{"name": "inbox", "size": 24, "variant": "dark"}`])
     run = run_command(command)
     expect run.exit_code == 0
-    expect drawing_list_in(run) == "  1. inbox: completes mail\n{inbox_line}"
+    expect section(run.stdout, "Drawing list") == "1. inbox: completes mail\n{inbox_line}"
 
     drawn = `"inbox": [{"file": "new.svg", "size": 32, "variant": "light"}, `
     Peers.files["themes/art/index.json"] = inbox_index.replace(`"inbox": [`, drawn)
@@ -268,8 +293,8 @@ test "an icon that only helps gets the warning too, and its alias's target is co
   with_servers(command => {
     Peers.files["themes/art/index.json"] = inbox_index
     serve_only("mail", [light_inbox, `{"name": "inbox", "size": 32, "variant": "dark"}`])
-    expect drawing_list_in(run_command(command))
-      == "  1. folder: helps mail\n       draw at 32 dark\n  2. inbox: helps mail\n{inbox_line}"
+    expect section(run_command(command).stdout, "Drawing list")
+      == "1. folder: helps mail\n     draw at 32 dark\n2. inbox: helps mail\n{inbox_line}"
   })
 }
 
@@ -281,16 +306,16 @@ test "a parent's alias gets a warning while it's in effect, and no parent is fet
        "icons": {"trash": [{"file": "trash.svg", "size": 16, "variant": "dark"}]}}
       `
     serve_only("files", [`{"name": "trash", "size": 16, "variant": "dark"}`])
-    entry = "  1. trash: completes files\n       draw at 16 dark"
+    entry = "1. trash: completes files\n     draw at 16 dark"
     since = checkpoint()
-    expect drawing_list_in(run_command(command))
-      == "{entry} (dark only: in light it's an alias of bin)\n"
+    expect section(run_command(command).stdout, "Drawing list")
+      == "{entry} (dark only: in light it's an alias of bin)"
     expect since.outgoing_calls("GET /far").is_empty()
 
     Peers.files["themes/art/index.json"] = `
       {"parents": ["base"], "icons": {"trash": [{"file": "t.svg", "size": 16, "variant": "light"}]}}
       `
-    expect drawing_list_in(run_command(command)) == "{entry}\n"
+    expect section(run_command(command).stdout, "Drawing list") == entry
   })
 }
 
@@ -323,36 +348,28 @@ fn serve_four_apps() {
   serve_apps(["editor cut save", "files cut open trash:32", "mail cut:24:dark save", "viewer zoom"])
 }
 
-// Returns the report's section, from its heading to just before the drawing list.
-fn plan_in(run: CommandResult) -> Text {
-  rest = run.stdout.cut_text("\n\nPlan:\n").1 else return ""
-  "Plan:\n{rest.cut_text("\n\nDrawing list:\n").0}"
-}
-
 test "a plan completes the applications that need the fewest icons" {
   with_servers(command => {
     serve_four_apps()
     run = run_command("{command} --plan 4")
     expect run.exit_code == 0 and read_file("out/drawing-list.txt") == run.stdout
-    expect plan_in(run) == """
-      Plan:
-        Draw 3 icons to complete 3 more applications.
-        Step 1 completes viewer
-          zoom: draw at 16 light
-        Step 2 completes editor, mail
-          cut: draw at 16 light, 24 dark
-          save: draw at 16 light
-        files needs 2 more icons
+    expect section(run.stdout, "Plan") == """
+      Draw 3 icons to complete 3 more applications.
+      Step 1 completes viewer
+        zoom: draw at 16 light
+      Step 2 completes editor, mail
+        cut: draw at 16 light, 24 dark
+        save: draw at 16 light
+      files needs 2 more icons
       """
 
-    expect plan_in(run_command("{command} --plan 2")) == """
-      Plan:
-        Draw 1 icon to complete 1 more application.
-        Step 1 completes viewer
-          zoom: draw at 16 light
-        editor needs 2 more icons
-        mail needs 2 more icons
-        files needs 3 more icons
+    expect section(run_command("{command} --plan 2").stdout, "Plan") == """
+      Draw 1 icon to complete 1 more application.
+      Step 1 completes viewer
+        zoom: draw at 16 light
+      editor needs 2 more icons
+      mail needs 2 more icons
+      files needs 3 more icons
       """
   })
 }
@@ -361,15 +378,14 @@ test "a plan with no steps says so, even if there's no drawing list" {
   with_servers(command => {
     Peers.files["themes/art/index.json"] = `{"icons": {}}`
     serve_apps(["files cut open trash:32"])
-    expect plan_in(run_command("{command} --plan 1")) == """
-      Plan:
-        Nothing more can be completed with 1 icon.
-        files needs 3 more icons
+    expect section(run_command("{command} --plan 1").stdout, "Plan") == """
+      Nothing more can be completed with 1 icon.
+      files needs 3 more icons
       """
 
     serve_apps(["clock"])
-    expect plan_in(run_command("{command} --plan 1200"))
-      == "Plan:\n  Nothing more can be completed with 1,200 icons.\n"
+    expect section(run_command("{command} --plan 1200").stdout, "Plan")
+      == "Nothing more can be completed with 1,200 icons."
   })
 }
 
@@ -383,23 +399,22 @@ test "an icon in a plan is warned of by the variants on its own line" {
       `
     serve_apps(["files bin:16:dark open", "mail bin:32"])
     run = run_command("{command} --plan 1")
-    expect drawing_list_in(run).contains("helps files\n       draw at 16 dark, 32 light\n")
-    expect plan_in(run) == """
-      Plan:
-        Draw 1 icon to complete 1 more application.
-        Step 1 completes mail
-          bin: draw at 32 light (light only: in dark it's an alias of trash)
-        files needs 1 more icon
-          bin: also draw at 16 dark
+    expect section(run.stdout, "Drawing list")
+      .contains("helps files\n     draw at 16 dark, 32 light\n")
+    expect section(run.stdout, "Plan") == """
+      Draw 1 icon to complete 1 more application.
+      Step 1 completes mail
+        bin: draw at 32 light (light only: in dark it's an alias of trash)
+      files needs 1 more icon
+        bin: also draw at 16 dark
       """
 
-    expect plan_in(run_command("{command} --plan 2")) == """
-      Plan:
-        Draw 2 icons to complete 2 more applications.
-        Step 1 completes mail
-          bin: draw at 16 dark, 32 light
-        Step 2 completes files
-          open: draw at 16 light
+    expect section(run_command("{command} --plan 2").stdout, "Plan") == """
+      Draw 2 icons to complete 2 more applications.
+      Step 1 completes mail
+        bin: draw at 16 dark, 32 light
+      Step 2 completes files
+        open: draw at 16 light
       """
   })
 }
@@ -414,16 +429,15 @@ test "a short application is told what else it wants of the plan's icons, even w
     )
     run = run_command("{command} --plan 2 --first a {top}")
     expect run.exit_code == 0
-    expect plan_in(run) == """
-      Plan:
-        Draw 2 icons to complete 1 more application.
-        Step 1 completes a
-          w: draw at 16 light
-          x: draw at 16 light
-        b needs 1 more icon
-          w: also draw at 24@2x dark
-          x: also draw at 32 light
-        {last_line}
+    expect section(run.stdout, "Plan") == """
+      Draw 2 icons to complete 1 more application.
+      Step 1 completes a
+        w: draw at 16 light
+        x: draw at 16 light
+      b needs 1 more icon
+        w: also draw at 24@2x dark
+        x: also draw at 32 light
+      {last_line}
       """
 
     expect saved_page().contains("""
@@ -456,27 +470,26 @@ test "the names in a short application's lines are escaped on the page, and not 
 test "the applications that I name go first, if they fit" {
   with_servers(command => {
     serve_four_apps()
-    expect plan_in(run_command("{command} --plan 4 --first files")) == """
-      Plan:
-        Draw 4 icons to complete 3 more applications.
-        Step 1 completes files
-          cut: draw at 16 light, 24 dark
-          open: draw at 16 light
-          trash: draw at 32 light
-        Step 2 completes editor, mail
-          save: draw at 16 light
-        viewer needs 1 more icon
+    expect section(run_command("{command} --plan 4 --first files").stdout, "Plan") == """
+      Draw 4 icons to complete 3 more applications.
+      Step 1 completes files
+        cut: draw at 16 light, 24 dark
+        open: draw at 16 light
+        trash: draw at 32 light
+      Step 2 completes editor, mail
+        save: draw at 16 light
+      viewer needs 1 more icon
       """
 
-    expect plan_in(run_command("{command} --plan 2 --first files --first mail")) == """
-      Plan:
+    expect section(run_command("{command} --plan 2 --first files --first mail").stdout, "Plan")
+      == """
         Draw 2 icons to complete 2 more applications.
         Step 1 completes editor, mail
           cut: draw at 16 light, 24 dark
           save: draw at 16 light
         viewer needs 1 more icon
         files needs 2 more icons
-      """
+        """
   })
 }
 
@@ -504,13 +517,12 @@ test "an application that depends on an unread file can't be planned, even if I 
     set_peer_behavior("apps", Behavior { path: "/chat", response: :status(500) })
     run = run_command("{command} --plan 5 --first term --first chat")
     expect run.exit_code == 3
-    expect plan_in(run) == """
-      Plan:
-        Draw 1 icon to complete 1 more application.
-        Step 1 completes mail
-          cut: draw at 24 light
-        chat can't be planned, since a file couldn't be read
-        term can't be planned, since a file couldn't be read
+    expect section(run.stdout, "Plan") == """
+      Draw 1 icon to complete 1 more application.
+      Step 1 completes mail
+        cut: draw at 24 light
+      chat can't be planned, since a file couldn't be read
+      term can't be planned, since a file couldn't be read
       """
   })
 }
@@ -523,7 +535,8 @@ test "a plan fetches nothing more, and leaves the rest of the report as it was" 
 
     since = checkpoint()
     run = run_command("{command} --plan 1")
-    stdout = whole_report.replace("Drawing list:", "{plan_in(run)}\n\nDrawing list:")
+    plan = section(run.stdout, "Plan").replace("\n", "\n  ")
+    stdout = whole_report.replace("Drawing list:", "Plan:\n  {plan}\n\nDrawing list:")
     expect run == CommandResult { stdout }
     expect calls > 0 and since.outgoing_calls("GET /").size == calls
   })
@@ -543,17 +556,6 @@ test "another option may still be given twice" {
 }
 
 // ## The top of the report
-
-fn saved_page() -> Text { read_file("out/index.html") else panic("no page was saved") }
-
-// Returns the lines of one of the page's lists.
-fn page_list(title: Str) -> List<Text> {
-  rest = saved_page().cut_text("<h2>{title}</h2>").1 else return []
-  rest.cut_text("</ol>").0.lines().map(line => Text(line)).filter(line => line.starts_with("<li"))
-}
-
-// Returns the page's last line for a list that was cut. It has no number in front of it.
-fn more_item(count: Int) -> Text { "<li style='list-style: none'>and {count} more</li>" }
 
 test "--top shows each section's first entries, and counts the others" {
   with_servers(command => {
@@ -578,13 +580,13 @@ test "--top shows each section's first entries, and counts the others" {
       """
     expect run_command("{command} --top 2") == CommandResult { stdout }
     expect read_file("out/drawing-list.txt") == stdout
-    expect page_list("Drawing list") == [
+    expect page_section(saved_page(), "Drawing list") == [
       "<li><b>zoom</b> completes viewer <small>Draw at 16 light</small></li>",
       "<li><b>cut</b> helps editor, files, mail <small>Draw at 16 light, 24 dark</small></li>",
       more_item(3),
     ]
 
-    expect saved_page().count("<figure ") == 8 and saved_page().count("<div class='tiles'>") == 4
+    expect tiles_in(saved_page()).size == 8 and saved_page().count("<div class='tiles'>") == 4
   })
 }
 
@@ -592,11 +594,11 @@ test "a section with no more than N entries is whole" {
   with_servers(command => {
     serve_four_apps()
     whole = run_command(command)
-    (page_was, icons) = (saved_page(), page_list("Drawing list"))
+    (page_was, icons) = (saved_page(), page_section(saved_page(), "Drawing list"))
     last = "  5. trash: helps files\n       draw at 32 light\n"
     expect whole.stdout.contains("  4. open: helps files\n       draw at 16 light\n{last}")
     expect run_command("{command} --top 4").stdout == whole.stdout.replace(last, "  and 1 more\n")
-    expect page_list("Drawing list") == icons[..4] + [more_item(1)]
+    expect page_section(saved_page(), "Drawing list") == icons[..4] + [more_item(1)]
 
     expect run_command("{command} --top {each(5, Int.max_value())}") == whole
     expect saved_page() == page_was
@@ -637,13 +639,12 @@ test "a hidden row still sets the width of the table's columns" {
 test "--top cuts only the lines after a plan's steps" {
   with_servers(command => {
     serve_four_apps()
-    expect plan_in(run_command("{command} --plan 2 --top 1")) == """
-      Plan:
-        Draw 1 icon to complete 1 more application.
-        Step 1 completes viewer
-          zoom: draw at 16 light
-        editor needs 2 more icons
-        and 2 more
+    expect section(run_command("{command} --plan 2 --top 1").stdout, "Plan") == """
+      Draw 1 icon to complete 1 more application.
+      Step 1 completes viewer
+        zoom: draw at 16 light
+      editor needs 2 more icons
+      and 2 more
       """
 
     expect saved_page().contains("""
@@ -707,15 +708,14 @@ test "a short application is one entry, however many lines are under it" {
     Peers.files["apps/index.json"] = `{"applications": ["a", "b", "c", "d"]}`
     run = run_command("{command} --plan 1 --top 2")
     expect run.exit_code == 3
-    expect plan_in(run) == """
-      Plan:
-        Draw 1 icon to complete 1 more application.
-        Step 1 completes a
-          x: draw at 16 light (light only: in dark it's an alias of z)
-        b needs 1 more icon
-          x: also draw at 32 light
-        c can't be planned, since a file couldn't be read
-        and 1 more
+    expect section(run.stdout, "Plan") == """
+      Draw 1 icon to complete 1 more application.
+      Step 1 completes a
+        x: draw at 16 light (light only: in dark it's an alias of z)
+      b needs 1 more icon
+        x: also draw at 32 light
+      c can't be planned, since a file couldn't be read
+      and 1 more
       """
   })
 }
@@ -725,8 +725,9 @@ test "--top hides no alias loop" {
     Peers.files["themes/art/index.json"] =
       `{"icons": {}, "aliases": {"a": "a", "b": "c", "c": "b"}}`
     run = run_command("{command} --top 1")
-    expect run.stdout.contains("\nAlias loops:\n  a -> a\n  b -> c -> b\n\n")
-    expect page_list("Alias loops") == ["<li>a -&gt; a</li>", "<li>b -&gt; c -&gt; b</li>"]
+    expect section(run.stdout, "Alias loops") == "a -> a\nb -> c -> b"
+    expect page_section(saved_page(), "Alias loops")
+      == ["<li>a -&gt; a</li>", "<li>b -&gt; c -&gt; b</li>"]
   })
 }
 
@@ -734,16 +735,16 @@ test "--top cuts Incomplete, but hides no picture that couldn't be read" {
   with_servers(command => {
     Peers.files["apps/index.json"] = `{"applications": ["a", "b", "c", "mail"]}`
     for path in first_pictures { Peers.files[path] = "<html>" }
-    whole = problems_in(run_command(command))
+    whole = section(run_command(command).stdout, "Incomplete").lines().map(line => Text(line))
     expect whole.size == 5 and whole[3..].all(line => line.starts_with("can't read the picture "))
-    items = page_list("Incomplete")
+    items = page_section(saved_page(), "Incomplete")
     expect items.size == 5
 
     top = each(1..=5)
     run = run_command("{command} --top {top}")
     expected = if top < 3 { whole[..top] + whole[3..] + ["and {3 - top} more"] } else { whole }
-    expect run.exit_code == 3 and problems_in(run) == expected
-    expect page_list("Incomplete")
+    expect run.exit_code == 3 and section(run.stdout, "Incomplete") == expected.join("\n")
+    expect page_section(saved_page(), "Incomplete")
       == if top < 3 { items[..top] + items[3..] + [more_item(3 - top)] } else { items }
   })
 }
@@ -785,22 +786,6 @@ test "with --top, a run that can't list the applications still fails" {
 
 // ## The preview folder
 
-// Returns the files that the saved page shows, each once.
-fn shown_files() -> List<Text> {
-  html = read_file("out/index.html") else return []
-  Set.of(html.split_text("src='").list()[1..].map(rest => "out/{rest.cut('\'').0}")).keys()
-}
-
-fn saved_files() -> List<Text> {
-  all = main_host().edit_disk(disk => disk.files.keys())
-  all.filter_map(path => "out/pictures/{try path.cut_text("out/pictures/").1}")
-}
-
-// Returns each picture's path on the server.
-fn shown_pictures() -> List<Text> {
-  shown_files().map(file => helpers.label_of(read_file(file) else "") else "lost")
-}
-
 const first_pictures: List<Text> = ["themes/art/16/save.svg", "themes/base/as.svg"]
 const redrawn_pictures: List<Text> = ["themes/art/16/save.svg", "themes/art/new.svg"]
 
@@ -825,11 +810,9 @@ test "a loop is printed and saved, even if the report is incomplete" {
       art_index.replace(`"up": "top"`, `"up": "<b>", "<b>": "up"`)
     set_peer_behavior("themes", Behavior { path: "/base", response: :stall })
     run = run_command(command)
-    expect run.exit_code == 3 and run.stdout.contains("Alias loops:\n  <b> -> up -> <b>\n\n")
+    expect run.exit_code == 3 and section(run.stdout, "Alias loops") == "<b> -> up -> <b>"
     expect read_file("out/drawing-list.txt") == run.stdout
-
-    html = read_file("out/index.html") else ""
-    expect html.contains("<li>&lt;b&gt; -&gt; up -&gt; &lt;b&gt;</li>")
+    expect saved_page().contains("<li>&lt;b&gt; -&gt; up -&gt; &lt;b&gt;</li>")
   })
 }
 
@@ -882,7 +865,7 @@ test "a folder that has other files is refused" {
       stderr: "icon-coverage: out has files in it, and isn't an earlier preview\n",
     }
 
-    expect read_file("out/index.html") == "my portfolio"
+    expect saved_page() == "my portfolio"
   })
 }
 
@@ -892,7 +875,7 @@ test "a picture that doesn't come is reported, and doesn't change what's selecte
     run = run_command(command)
     expect run.exit_code == 3 and run.stdout.contains("can't read the picture base/as.svg: ")
     expect run.stdout.cut_text("Applications:").1 == whole_report.cut_text("Applications:").1
-    expect (read_file("out/index.html") else "").contains("read the picture base/as.svg: ")
+    expect saved_page().contains("read the picture base/as.svg: ")
     expect shown_pictures() == first_pictures[..1]
   })
 }
@@ -904,18 +887,6 @@ test "a web page that's sent in place of a picture is reported, and isn't saved"
     expect run.exit_code == 3 and run.stdout.contains("can't read the picture base/as.svg: ")
     expect shown_pictures() == first_pictures[..1]
   })
-}
-
-// Returns the page's tile for an icon that's requested once.
-fn tile_of(name: Str) -> Text {
-  tiles = (read_file("out/index.html") else "").split_text("<figure ").list()
-  Text(tiles[1..].first_where(tile => tile.contains("<b>{name}</b>")) else panic("it has no tile"))
-}
-
-// Returns the lines under the report's Incomplete heading.
-fn problems_in(run: CommandResult) -> List<Text> {
-  rest = run.stdout.cut_text("\nIncomplete:\n").1 else return []
-  rest.cut_text("\n\n").0.lines().map(line => Text(line.trim()))
 }
 
 test "a gzipped SVG is shown and an XPM is marked, and neither makes the report incomplete" {
@@ -940,8 +911,8 @@ test "a gzipped SVG is shown and an XPM is marked, and neither makes the report 
     serve_only("editor", requests)
     with_page = run_command(command)
     expect with_page.exit_code == 3
-    expect problems_in(with_page)
-      == ["can't read the picture art/c.svgz: it isn't a picture that browsers show"]
+    expect section(with_page.stdout, "Incomplete")
+      == "can't read the picture art/c.svgz: it isn't a picture that browsers show"
   })
 }
 
@@ -972,8 +943,8 @@ test "a broken picture is named under Incomplete, and isn't saved" {
     )
     run = run_with_picture(command, file)
     expect run.exit_code == 3 and run.stdout.starts_with("art completes 1 of 1 application.")
-    expect problems_in(run)
-      == ["can't read the picture art/cut.svg: it isn't a picture that browsers show"]
+    expect section(run.stdout, "Incomplete")
+      == "can't read the picture art/cut.svg: it isn't a picture that browsers show"
     expect saved_files().is_empty() and shown_files().is_empty()
   })
 }
@@ -1055,15 +1026,15 @@ test "each selected picture is shown, marked as an XPM or reported, as its conte
 
     fates = served_pictures.map(picture => fate_of(picture.contents, picture.packing))
     expect run.exit_code == if fates.has(:reported) { 3 } else { 0 }
-    expect problems_in(run).size == fates.count(fate => fate is :reported)
+    problems = section(run.stdout, "Incomplete")
+    expect problems.lines().size == fates.count(fate => fate is :reported)
     expect saved_files().size == fates.count(fate => fate is :shown)
     for n, picture in served_pictures {
       tile = tile_of("i{n}")
       expect tile.contains("<img ") == (fates[n] is :shown)
       expect tile.contains("XPM, not shown") == (fates[n] is :marked)
-      expect problems_in(run).any(line => line.contains(" art/{n}.")) == (fates[n] is :reported)
-      if tile.cut_text("src='").1 is some(rest) {
-        file = rest.cut('\'').0
+      expect problems.contains(" art/{n}.") == (fates[n] is :reported)
+      for file in files_in(tile) {
         expect file.ends_with(".{picture.contents.name}")
         expect read_file_bytes("out/{file}") == picture.unpacked("i{n}")
       }
@@ -1105,7 +1076,7 @@ test "pictures that are wrongly labeled as gzip don't cost me the others" {
     for name in names[..32] { Peers.labeled_gzip.add("themes/art/{name}.svg") }
     run = run_command(command)
     expect run.exit_code == 3
-    expect problems_in(run).map(line => Text(line.cut(':').0))
+    expect section(run.stdout, "Incomplete").lines().map(line => Text(line.cut(':').0))
       == names[..32].map(name => "can't read the picture art/{name}.svg")
     expect shown_pictures() == names[32..].map(name => "themes/art/{name}.svg")
   })
@@ -1118,7 +1089,7 @@ test "lists that are wrongly labeled as gzip don't cost me the others" {
     for name in names[..32] { Peers.labeled_gzip.add("apps/{name}/icons.json") }
     run = run_command(command)
     expect run.stdout.lines()[0] == "art completes 68 of 68 applications."
-    expect run.exit_code == 3 and problems_in(run).size == 32
+    expect run.exit_code == 3 and section(run.stdout, "Incomplete").lines().size == 32
   })
 }
 
@@ -1162,7 +1133,8 @@ test "whatever fails, no icon is called missing or generic that isn't" {
     run = simulate(() => run_command(command))
     if run.exit_code == 0 { expect run.stdout == whole_report }
 
-    html = read_file("out/index.html") else ""
+    if not has_saved_page() { return }
+    html = saved_page()
     expect not html.contains("<em>missing") and not html.contains("<em>generic")
     expect not html.contains("in spare")
   })

@@ -300,8 +300,9 @@ fn always_stays(title: Str, at: Int, entry: Str) -> Bool {
   }
 }
 
-// Cuts a section's lines. An entry is one line, with any lines indented under it.
-pub fn top_of(title: Str, lines: [Text], top: Int) -> List<Text> {
+// Cuts a section's lines. An entry is one line, with any lines indented under it. `more_line`
+// writes the count of those that were cut.
+pub fn top_of(title: Str, lines: [Text], top: Int, more_line: fn(Int) -> Text) -> List<Text> {
   var entries = List<List<Text>>()
   for at, line in lines {
     if at == 0 or not line.starts_with(" ") { entries.push([]) }
@@ -315,7 +316,7 @@ pub fn top_of(title: Str, lines: [Text], top: Int) -> List<Text> {
     if stays or seen <= top { shown.extend(entry) } else { more += 1 }
   }
 
-  if more > 0 { shown.push("and {more} more") }
+  if more > 0 { shown.push(more_line(more)) }
   shown
 }
 
@@ -326,7 +327,7 @@ pub fn top_of_report(report: Str, top: Int) -> Text {
   for part in parts[1..] {
     (title, lines) = (part.cut(':').0, part.lines()[1..].map(line => Text(line[2..])))
     out.add("\n{title}:\n")
-    for line in top_of(title, lines, top) { out.add("  {line}\n") }
+    for line in top_of(title, lines, top, more => "and {more} more") { out.add("  {line}\n") }
   }
 
   out

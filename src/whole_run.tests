@@ -13,6 +13,7 @@ import ./names { Id, Name }
 import ./page
 import ./pictures
 import ./plans { Goal }
+import ./reading { files_in, more_item, page_section, section, tiles_in, words_in }
 import ./report
 import ./resolve { Request }
 import ./survey { Survey }
@@ -96,7 +97,7 @@ test "it fetches just the parents that could change an answer, in their order" (
     expect done.asked == expected.asked.map(id => "{id}")
 
     has_timed_out = world.silent is some(id) and expected.asked.has(id)
-    expect done.text.contains("\nIncomplete:\n") == has_timed_out
+    expect (section(done.text, "Incomplete") != "") == has_timed_out
     expect done.html.contains("<em>unknown") == has_timed_out
   })
 }
@@ -104,7 +105,7 @@ test "it fetches just the parents that could change an answer, in their order" (
 test "each request gets the model's answer, and the page shows that picture" (seed: u32) {
   for_some_worlds(seed, (world, edit _rng) => {
     (done, expected) = (run(world), model.search(world))
-    var tiles = done.html.split_text("<figure ").list()[1..].reversed()
+    var tiles = tiles_in(done.html).reversed()
     expect done.found.apps.size == world.apps.size
     for at, app in done.found.apps {
       expect Set.of(app.answers.map(answer => answer.request)) == Set.of(world.apps[at].requests)
@@ -117,7 +118,7 @@ test "each request gets the model's answer, and the page shows that picture" (se
         expect tile.contains("<em>{model.status_of(outcome, answer.request.form).label}</em>")
         if outcome is :found(pick) {
           path = "{expected.known[pick.theme].id}/{pick.drawing.file}"
-          expect tile.contains("src='pictures/{pictures.file_name(:svg, helpers.picture(path))}'")
+          expect files_in(tile) == ["pictures/{pictures.file_name(:svg, helpers.picture(path))}"]
         }
       }
     }
@@ -128,19 +129,6 @@ test "each request gets the model's answer, and the page shows that picture" (se
 
 // ## What the artist reads
 
-// Returns the lines under a heading of the report, without their indentation.
-fn Run.section(self, title: Str) -> List<Text> {
-  rest = @text.cut_text("\n{title}:\n").1 else return []
-  rest.cut_text("\n\n").0.lines().map(line => Text(line.trim()))
-}
-
-// Returns the items under a heading of the page.
-fn Run.page_section(self, title: Str) -> List<Text> {
-  rest = @html.cut_text("<h2>{title}</h2><ol>\n").1 else return []
-  items = rest.cut_text("</ol>").0.replace("&gt;", ">").replace("&#39;", "'")
-  items.lines().map(item => Text(item.trim_prefix("<li>").trim_suffix("</li>")))
-}
-
 test "the report and the page give every loop in the themes that were read, and no other" (
   seed: u32,
 ) {
@@ -148,8 +136,9 @@ test "the report and the page give every loop in the themes that were read, and 
     done = run(world)
     loops = model.loops_in(model.search(world).known)
     expected = loops.map(chain => chain.map(name => "{name}").join(" -> "))
-    expect done.section("Alias loops") == expected
-    expect done.page_section("Alias loops") == expected
+    expect section(done.text, "Alias loops") == expected.join("\n")
+    expect page_section(done.html, "Alias loops")
+      == expected.map(line => "<li>{line.replace(">", "&gt;")}</li>")
   })
 }
 
@@ -175,7 +164,7 @@ data Entry {
 }
 
 fn Run.drawing_list(self) -> List<Entry> {
-  @section("Drawing list").chunks(2).map(lines => {
+  section(@text, "Drawing list").lines().chunks(2).map(lines => {
     heading = lines[0].cut(' ').1 else panic("an entry has a number")
     (forms, warning) = lines[1].cut_text(" (")
     Entry {
@@ -284,12 +273,13 @@ test "the drawing list is ranked, and the page has the same one" (seed: u32) {
     keys = done.drawing_list().map(each => (-each.completes.size, -each.others.size, each.name))
     expect keys.is_sorted()
 
-    items = done.section("Drawing list").chunks(2).map(lines => {
+    items = section(done.text, "Drawing list").lines().chunks(2).map(lines => {
       heading = lines[0].cut(' ').1 else ""
-      "<b>{heading.replace(":", "</b>")} <small>{lines[1].replace("draw", "Draw")}</small>"
+      forms = lines[1].trim().replace("draw", "Draw")
+      "<li><b>{heading.replace(":", "</b>")} <small>{forms}</small></li>"
     })
 
-    expect done.page_section("Drawing list") == items
+    expect page_section(done.html, "Drawing list") == items
   })
 }
 
@@ -304,20 +294,13 @@ fn for_some_plans(seed: u32, check: fn(World, Goal, edit Rng)) {
   }
 }
 
-// Returns the words of the page's plan, a line at a time.
-fn Run.page_plan(self) -> List<Text> {
-  rest = @html.cut_text("<h2>Plan</h2>").1 else return []
-  words = rest.cut_text("</ol>").0.split('<').map(part => part.cut('>').1 else "").join("")
-  words.replace("&#39;", "'").lines().filter(line => line != "").map(line => Text(line))
-}
-
 test "the report and the page have the model's plan, in any order of the files' contents" (
   seed: u32,
 ) {
   for_some_plans(seed, (world, goal, edit rng) => {
     (done, expected) = (run(world.shuffled(edit rng), goal), model.plan(world, goal))
-    expect done.section("Plan") == expected
-    expect done.page_plan() == expected
+    expect section(done.text, "Plan").replace("\n  ", "\n") == expected.join("\n")
+    expect words_in(page_section(done.html, "Plan")) == expected
   })
 }
 
@@ -327,8 +310,8 @@ data Step { completes: List<Text>, icons: List<Entry> = [] }
 // Returns each of the plan's lines, with the icons under it.
 fn Run.plan_entries(self) -> List<(Text, List<Entry>)> {
   var entries = List<(Text, List<Entry>)>()
-  for line in @section("Plan") {
-    (name, some(rest)) = line.cut(':') else {
+  for line in section(@text, "Plan").lines() {
+    (name, some(rest)) = line.trim().cut(':') else {
       entries.push((line, []))
       continue
     }
@@ -405,7 +388,7 @@ test "the steps, a short application's own lines and the icons that it counts co
 // ## The top of the report
 
 // Returns the page from its first application on.
-fn Run.tiles(self) -> Text {
+fn Run.applications(self) -> Text {
   Text(@html.cut_text("<h2>app").1 else panic("it has applications"))
 }
 
@@ -419,12 +402,12 @@ test "with --top, the report and the page are the whole ones, cut as the model c
     (whole, done) = (run(world, goal), run(world, goal, top))
     expect done.text == model.top_of_report(whole.text, top)
 
-    expect done.page_plan() == done.section("Plan")
-    expect done.tiles() == whole.tiles()
+    expect words_in(page_section(done.html, "Plan")).join("\n")
+      == section(done.text, "Plan").replace("\n  ", "\n")
+    expect done.applications() == whole.applications()
     for title in ["Incomplete", "Alias loops", "Drawing list"] {
-      items =
-        done.page_section(title).map(item => item.replace("<li style='list-style: none'>", ""))
-      expect items == model.top_of(title, whole.page_section(title), top)
+      expected = model.top_of(title, page_section(whole.html, title), top, more_item)
+      expect page_section(done.html, title) == expected
     }
   }
 }
