@@ -1,5 +1,6 @@
 // These tests run the real main against two fake servers, on a simulated machine.
 import gzip
+import json
 import server/scenarios {
   Behavior, CommandResult, FakeResponse, PeerRequest, Peers, checkpoint, peer_address, run_command,
   set_peer, set_peer_behavior, check_concurrent, main_host, read_file, read_file_bytes, write_file,
@@ -14,7 +15,7 @@ with scenarios
 
 // Each key is a server's name and then a path. A picture is labeled with its own path.
 shared type Servers {
-  files: Map<Text, Text>,
+  files: Map<Text, Text> = Map(),
   binary_files: Map<Text, List<u8>> = Map(),
   delays_ms: Map<Text, Int> = Map(),
   labeled_gzip: Set<Text> = Set(),  // These are sent plain all the same.
@@ -33,6 +34,64 @@ Servers is Peers {
   }
 }
 
+with Peers = Servers {}
+
+// Sets the list of applications. Each is its id and its requests, as in "mail cut:24@2:dark save",
+// and a request is for 16 light unless it says otherwise. Those in `lost` are listed too, but their
+// own lists get a 404.
+fn serve_apps(apps: [Str], lost: [Str] = []) {
+  var ids = List<Text>()
+  for app in apps {
+    words = app.words().list()
+    requests = words[1..].map(word => request_json(word))
+    Peers.files["apps/{words[0]}/icons.json"] = "\{\"icons\": [{requests.join(", ")}]}"
+    ids.push(words[0])
+  }
+
+  for id in lost {
+    Peers.files.swap_remove("apps/{id}/icons.json")
+    ids.push(id)
+  }
+
+  Peers.files["apps/index.json"] = "\{\"applications\": {json.encode(ids)}}"
+}
+
+// A scale or a variant that the word doesn't give is left to the program's default.
+fn request_json(word: Str) -> Text {
+  parts = word.split(':').list()
+  (size, scale) = (parts.get(1) else "16").cut('@')
+  var fields = "\"name\": \"{parts[0]}\", \"size\": {size}"
+  if scale is some(given) { fields.add(", \"scale\": {given}") }
+  if parts.get(2) is some(variant) { fields.add(", \"variant\": \"{variant}\"") }
+  "\{{fields}}"
+}
+
+fn serve_index(theme: Str, index: Str) { Peers.files["themes/{theme}/index.json"] = index }
+
+// art draws one icon in each of these files, and editor requests them all. An icon is named for its
+// file, so "16/cut.svg" is cut.
+fn serve_pictures(files: [Str]) {
+  var names = List<Text>(), icons = List<Text>()
+  for file in files {
+    name = (file.cut('/').1 else file).cut('.').0
+    names.push(name)
+    icons.push("\"{name}\": [\{\"file\": \"{file}\", \"size\": 16}]")
+  }
+
+  serve_index("art", "\{\"icons\": \{{icons.join(", ")}}}")
+  serve_apps(["editor {names.join(" ")}"])
+}
+
+// art draws nothing, and has no parents.
+fn serve_empty_theme() { serve_index("art", `{"icons": {}}`) }
+
+const four_apps: List<Text> = [
+  "editor cut save",
+  "files cut open trash:32",
+  "mail cut:24:dark save",
+  "viewer zoom",
+]
+
 const art_index = `
   {"parents": ["gone", "base", "spare"],
    "aliases": {"open": "save", "up": "top"},
@@ -44,24 +103,13 @@ const base_index = `
    "icons": {"save-as": [{"file": "as.svg", "size": 16, "max_size": 64}]}}
   `
 
-const served: List<(Text, Text)> = [
-  ("apps/index.json", `{"applications": ["viewer", "editor", "mail", "clock"]}`),
-  ("apps/clock/icons.json", `{"icons": [{"name": "open", "size": 16}]}`),
-  ("apps/editor/icons.json", `{"icons": [{"name": "save-as", "size": 16}]}`),
-  (
-    "apps/viewer/icons.json",
-    `{"icons": [{"name": "save-as", "size": 24, "scale": 2, "variant": "dark"}]}`,
-  ),
-  (
-    "apps/mail/icons.json",
-    `{"icons": [{"name": "save", "size": 32}, {"name": "save-as", "size": 16}]}`,
-  ),
-  ("themes/art/index.json", art_index),
-  ("themes/base/index.json", base_index),
-  ("themes/spare/index.json", `{"icons": {"save-as": [{"file": "spare.svg", "size": 16}]}}`),
-]
-
-with Peers = Servers { files: Map.of_pairs(served) }
+// Gives the servers what they hold unless a test changes it.
+fn serve_usual_files() {
+  serve_apps(["viewer save-as:24@2:dark", "editor save-as", "mail save:32 save-as", "clock open"])
+  serve_index("art", art_index)
+  serve_index("base", base_index)
+  serve_index("spare", `{"icons": {"save-as": [{"file": "spare.svg", "size": 16}]}}`)
+}
 
 const whole_report = """
   art completes 1 of 4 applications.
@@ -89,7 +137,10 @@ const whole_report = """
 // The scene is given the command line.
 fn with_servers(scene: fn(Str)) {
   command = "art --out out --apps {peer_address("apps")} --themes {peer_address("themes")}"
-  scenarios.run(main, autostart: false, () => scene(command))
+  scenarios.run(main, autostart: false, () => {
+    serve_usual_files()
+    scene(command)
+  })
 }
 
 // ## What a run saved
@@ -133,7 +184,7 @@ test "it prints the report, and leaves alone a parent that isn't needed" {
 
 test "the report is the same whatever order the files arrive in" (delays_ms: [u8; 8]) {
   with_servers(command => {
-    for at, (path, _) in served { Peers.delays_ms[path] = delays_ms[at] }
+    for at, path in Peers.files.keys() { Peers.delays_ms[path] = delays_ms[at] }
     expect run_command(command) == CommandResult { stdout: whole_report }
   })
 }
@@ -175,7 +226,7 @@ test "there's no report without the theme or the list of applications" {
 
 test "an index with a picture that can't be asked for is unreadable" {
   with_servers(command => {
-    Peers.files["themes/base/index.json"] = base_index.replace("as.svg", ".;")
+    serve_index("base", base_index.replace("as.svg", ".;"))
     run = run_command(command)
     expect run.exit_code == 3 and run.stdout.contains("can't read the theme base: it's malformed")
   })
@@ -230,7 +281,7 @@ fn tells_of_bad_size(message: Str) -> Bool {
 
 test "a bad drawing in my index is reported with its icon's name" {
   with_servers(command => {
-    Peers.files["themes/art/index.json"] = bad_size_index
+    serve_index("art", bad_size_index)
     run = run_command(command)
     expect run.exit_code == 1 and run.stdout == ""
     expect tells_of_bad_size(run.stderr)
@@ -239,7 +290,7 @@ test "a bad drawing in my index is reported with its icon's name" {
 
 test "a bad drawing in a parent's index is reported with its icon's name" {
   with_servers(command => {
-    Peers.files["themes/base/index.json"] = bad_size_index
+    serve_index("base", bad_size_index)
     run = run_command(command)
     line = Text(section(run.stdout, "Incomplete").lines()[0])
     expect run.exit_code == 3 and line.starts_with("can't read the theme base: ")
@@ -249,10 +300,11 @@ test "a bad drawing in a parent's index is reported with its icon's name" {
 
 test "a bad alias, or a name that's given twice, is named" {
   with_servers(command => {
-    Peers.files["themes/art/index.json"] = each(
+    art = each(
       `{"icons": {}, "aliases": {"inbox": ""}}`,
       `{"icons": {"inbox": [], "zoom": [], "inbox": []}}`,
     )
+    serve_index("art", art)
     run = run_command(command)
     expect run.exit_code == 1 and run.stderr.contains("inbox")
   })
@@ -260,39 +312,32 @@ test "a bad alias, or a name that's given twice, is named" {
 
 // ## The drawing list's warning
 
-// Leaves the first server with one application, which requests these icons.
-fn serve_only(app: Str, requests: [Text]) {
-  Peers.files["apps/index.json"] = "\{\"applications\": [\"{app}\"]}"
-  Peers.files["apps/{app}/icons.json"] = "\{\"icons\": [{requests.join(", ")}]}"
-}
-
 const inbox_index = `
   {"aliases": {"inbox": "folder"},
    "icons": {"folder": [{"file": "folder.svg", "size": 24}],
              "inbox": [{"file": "inbox.svg", "size": 16, "variant": "light"}]}}
   `
 
-const light_inbox = `{"name": "inbox", "size": 32}`
 const inbox_line = "     draw at 32 light (light only: in dark it's an alias of folder)"
 
 test "the list warns me when a drawing with no variant would override an alias" {
   with_servers(command => {
-    Peers.files["themes/art/index.json"] = inbox_index
-    serve_only("mail", [light_inbox, `{"name": "inbox", "size": 24, "variant": "dark"}`])
+    serve_index("art", inbox_index)
+    serve_apps(["mail inbox:32 inbox:24:dark"])
     run = run_command(command)
     expect run.exit_code == 0
     expect section(run.stdout, "Drawing list") == "1. inbox: completes mail\n{inbox_line}"
 
     drawn = `"inbox": [{"file": "new.svg", "size": 32, "variant": "light"}, `
-    Peers.files["themes/art/index.json"] = inbox_index.replace(`"inbox": [`, drawn)
+    serve_index("art", inbox_index.replace(`"inbox": [`, drawn))
     expect run_command(command).stdout.starts_with("art completes 1 of 1 application.")
   })
 }
 
 test "an icon that only helps gets the warning too, and its alias's target is counted apart" {
   with_servers(command => {
-    Peers.files["themes/art/index.json"] = inbox_index
-    serve_only("mail", [light_inbox, `{"name": "inbox", "size": 32, "variant": "dark"}`])
+    serve_index("art", inbox_index)
+    serve_apps(["mail inbox:32 inbox:32:dark"])
     expect section(run_command(command).stdout, "Drawing list")
       == "1. folder: helps mail\n     draw at 32 dark\n2. inbox: helps mail\n{inbox_line}"
   })
@@ -300,57 +345,33 @@ test "an icon that only helps gets the warning too, and its alias's target is co
 
 test "a parent's alias gets a warning while it's in effect, and no parent is fetched for it" {
   with_servers(command => {
-    Peers.files["themes/art/index.json"] = `{"parents": ["base"], "icons": {}}`
-    Peers.files["themes/base/index.json"] = `
+    serve_index("art", `{"parents": ["base"], "icons": {}}`)
+    base = `
       {"parents": ["far"], "aliases": {"trash": "bin"},
        "icons": {"trash": [{"file": "trash.svg", "size": 16, "variant": "dark"}]}}
       `
-    serve_only("files", [`{"name": "trash", "size": 16, "variant": "dark"}`])
+    serve_index("base", base)
+    serve_apps(["files trash:16:dark"])
     entry = "1. trash: completes files\n     draw at 16 dark"
     since = checkpoint()
     expect section(run_command(command).stdout, "Drawing list")
       == "{entry} (dark only: in light it's an alias of bin)"
     expect since.outgoing_calls("GET /far").is_empty()
 
-    Peers.files["themes/art/index.json"] = `
+    art = `
       {"parents": ["base"], "icons": {"trash": [{"file": "t.svg", "size": 16, "variant": "light"}]}}
       `
+    serve_index("art", art)
     expect section(run_command(command).stdout, "Drawing list") == entry
   })
 }
 
 // ## The plan
 
-// Each application is its id and its requests, such as "mail cut:24@2:dark save". A request is for
-// 16 light unless it says otherwise.
-fn serve_apps(apps: [Str]) {
-  var ids = List<Text>()
-  for app in apps {
-    words = app.words().list()
-    requests = words[1..].map(word => {
-      parts = word.split(':').list()
-      (size, scale) = (parts.get(1) else "16").cut('@')
-      """
-        \{"name": "{parts[0]}", "size": {size}, "scale": {scale else "1"},
-         "variant": "{parts.get(2) else "light"}"}
-        """
-    })
-
-    ids.push("\"{words[0]}\"")
-    Peers.files["apps/{words[0]}/icons.json"] = "\{\"icons\": [{requests.join(", ")}]}"
-  }
-
-  Peers.files["apps/index.json"] = "\{\"applications\": [{ids.join(", ")}]}"
-}
-
-fn serve_four_apps() {
-  Peers.files["themes/art/index.json"] = `{"icons": {}}`
-  serve_apps(["editor cut save", "files cut open trash:32", "mail cut:24:dark save", "viewer zoom"])
-}
-
 test "a plan completes the applications that need the fewest icons" {
   with_servers(command => {
-    serve_four_apps()
+    serve_empty_theme()
+    serve_apps(four_apps)
     run = run_command("{command} --plan 4")
     expect run.exit_code == 0 and read_file("out/drawing-list.txt") == run.stdout
     expect section(run.stdout, "Plan") == """
@@ -376,7 +397,7 @@ test "a plan completes the applications that need the fewest icons" {
 
 test "a plan with no steps says so, even if there's no drawing list" {
   with_servers(command => {
-    Peers.files["themes/art/index.json"] = `{"icons": {}}`
+    serve_empty_theme()
     serve_apps(["files cut open trash:32"])
     expect section(run_command("{command} --plan 1").stdout, "Plan") == """
       Nothing more can be completed with 1 icon.
@@ -391,12 +412,12 @@ test "a plan with no steps says so, even if there's no drawing list" {
 
 test "an icon in a plan is warned of by the variants on its own line" {
   with_servers(command => {
-    Peers.files["themes/art/index.json"] =
-      `{"parents": ["base"], "icons": {}, "aliases": {"trash": "bin"}}`
-    Peers.files["themes/base/index.json"] = `
+    serve_index("art", `{"parents": ["base"], "icons": {}, "aliases": {"trash": "bin"}}`)
+    base = `
       {"icons": {"bin": [{"file": "bin.svg", "size": 16, "variant": "light"}]},
        "aliases": {"bin": "trash"}}
       `
+    serve_index("base", base)
     serve_apps(["files bin:16:dark open", "mail bin:32"])
     run = run_command("{command} --plan 1")
     expect section(run.stdout, "Drawing list")
@@ -421,7 +442,7 @@ test "an icon in a plan is warned of by the variants on its own line" {
 
 test "a short application is told what else it wants of the plan's icons, even with --top" {
   with_servers(command => {
-    Peers.files["themes/art/index.json"] = `{"icons": {}}`
+    serve_empty_theme()
     serve_apps(["a w x", "b y x x:32 w:24@2:dark", "c x y z"])
     (top, last_line, last_item) = each<(Text, Text, Text)>(
       ("", "c needs 2 more icons", "<li>c needs 2 more icons</li>"),
@@ -454,7 +475,7 @@ test "a short application is told what else it wants of the plan's icons, even w
 
 test "the names in a short application's lines are escaped on the page, and not in the report" {
   with_servers(command => {
-    Peers.files["themes/art/index.json"] = `{"icons": {}}`
+    serve_empty_theme()
     serve_apps(["a <i>", "b&c y <i>:32"])
     run = run_command("{command} --plan 1")
     expect run.exit_code == 0
@@ -469,7 +490,8 @@ test "the names in a short application's lines are escaped on the page, and not 
 
 test "the applications that I name go first, if they fit" {
   with_servers(command => {
-    serve_four_apps()
+    serve_empty_theme()
+    serve_apps(four_apps)
     expect section(run_command("{command} --plan 4 --first files").stdout, "Plan") == """
       Draw 4 icons to complete 3 more applications.
       Step 1 completes files
@@ -495,7 +517,8 @@ test "the applications that I name go first, if they fit" {
 
 test "an application that the server doesn't list is named, and nothing is saved" {
   with_servers(command => {
-    serve_four_apps()
+    serve_empty_theme()
+    serve_apps(four_apps)
     if each(false, true) { expect run_command(command).exit_code == 0 }
     before = main_host().edit_disk(disk => copy disk.files)
     app = each("flies", "Files", "../files")
@@ -510,8 +533,7 @@ test "an application that the server doesn't list is named, and nothing is saved
 
 test "an application that depends on an unread file can't be planned, even if I name it" {
   with_servers(command => {
-    Peers.files["themes/art/index.json"] =
-      `{"parents": ["base"], "icons": {"cut": [{"file": "cut.svg", "size": 16}]}}`
+    serve_index("art", `{"parents": ["base"], "icons": {"cut": [{"file": "cut.svg", "size": 16}]}}`)
     serve_apps(["chat", "editor cut", "mail cut:24", "term cut:32 shell"])
     set_peer_behavior("themes", Behavior { path: "/base", response: :stall })
     set_peer_behavior("apps", Behavior { path: "/chat", response: :status(500) })
@@ -559,7 +581,8 @@ test "another option may still be given twice" {
 
 test "--top shows each section's first entries, and counts the others" {
   with_servers(command => {
-    serve_four_apps()
+    serve_empty_theme()
+    serve_apps(four_apps)
     stdout = """
       art completes 0 of 4 applications.
       Themes searched: art
@@ -592,7 +615,8 @@ test "--top shows each section's first entries, and counts the others" {
 
 test "a section with no more than N entries is whole" {
   with_servers(command => {
-    serve_four_apps()
+    serve_empty_theme()
+    serve_apps(four_apps)
     whole = run_command(command)
     (page_was, icons) = (saved_page(), page_section(saved_page(), "Drawing list"))
     last = "  5. trash: helps files\n       draw at 32 light\n"
@@ -607,7 +631,7 @@ test "a section with no more than N entries is whole" {
 
 test "an entry's second line is indented the same when its number has two digits" {
   with_servers(command => {
-    Peers.files["themes/art/index.json"] = `{"icons": {}}`
+    serve_empty_theme()
     serve_apps(["editor i01 i02 i03 i04 i05 i06 i07 i08 i09 i10 i11"])
     run = run_command("{command} --top 10")
     expect run.exit_code == 0
@@ -638,7 +662,8 @@ test "a hidden row still sets the width of the table's columns" {
 
 test "--top cuts only the lines after a plan's steps" {
   with_servers(command => {
-    serve_four_apps()
+    serve_empty_theme()
+    serve_apps(four_apps)
     expect section(run_command("{command} --plan 2 --top 1").stdout, "Plan") == """
       Draw 1 icon to complete 1 more application.
       Step 1 completes viewer
@@ -662,9 +687,8 @@ test "--top cuts only the lines after a plan's steps" {
 
 test "applications that are short and those that can't be planned are counted together" {
   with_servers(command => {
-    serve_four_apps()
-    Peers.files["apps/index.json"] =
-      `{"applications": ["editor", "files", "mail", "viewer", "chat"]}`
+    serve_empty_theme()
+    serve_apps(four_apps + ["chat"])
     set_peer_behavior("apps", Behavior { path: "/chat", response: :status(500) })
     run = run_command("{command} --plan 4 --top 1")
     expect run.exit_code == 3
@@ -701,11 +725,11 @@ test "applications that are short and those that can't be planned are counted to
 
 test "a short application is one entry, however many lines are under it" {
   with_servers(command => {
-    Peers.files["themes/art/index.json"] = `
+    art = `
       {"icons": {"x": [{"file": "x.svg", "size": 48, "variant": "light"}]}, "aliases": {"x": "z"}}
       `
-    serve_apps(["a x", "b y x:32"])
-    Peers.files["apps/index.json"] = `{"applications": ["a", "b", "c", "d"]}`
+    serve_index("art", art)
+    serve_apps(["a x", "b y x:32"], lost: ["c", "d"])
     run = run_command("{command} --plan 1 --top 2")
     expect run.exit_code == 3
     expect section(run.stdout, "Plan") == """
@@ -722,8 +746,7 @@ test "a short application is one entry, however many lines are under it" {
 
 test "--top hides no alias loop" {
   with_servers(command => {
-    Peers.files["themes/art/index.json"] =
-      `{"icons": {}, "aliases": {"a": "a", "b": "c", "c": "b"}}`
+    serve_index("art", `{"icons": {}, "aliases": {"a": "a", "b": "c", "c": "b"}}`)
     run = run_command("{command} --top 1")
     expect section(run.stdout, "Alias loops") == "a -> a\nb -> c -> b"
     expect page_section(saved_page(), "Alias loops")
@@ -733,7 +756,7 @@ test "--top hides no alias loop" {
 
 test "--top cuts Incomplete, but hides no picture that couldn't be read" {
   with_servers(command => {
-    Peers.files["apps/index.json"] = `{"applications": ["a", "b", "c", "mail"]}`
+    serve_apps(["mail save:32 save-as"], lost: ["a", "b", "c"])
     for path in first_pictures { Peers.files[path] = "<html>" }
     whole = section(run_command(command).stdout, "Incomplete").lines().map(line => Text(line))
     expect whole.size == 5 and whole[3..].all(line => line.starts_with("can't read the picture "))
@@ -791,7 +814,7 @@ const redrawn_pictures: List<Text> = ["themes/art/16/save.svg", "themes/art/new.
 
 fn draw_save_as() {
   new_icon = `"icons": {"save-as": [{"file": "new.svg", "size": 16}], `
-  Peers.files["themes/art/index.json"] = art_index.replace(`"icons": {`, new_icon)
+  serve_index("art", art_index.replace(`"icons": {`, new_icon))
 }
 
 test "the folder has the page, its pictures and the drawing list" {
@@ -806,8 +829,7 @@ test "the folder has the page, its pictures and the drawing list" {
 
 test "a loop is printed and saved, even if the report is incomplete" {
   with_servers(command => {
-    Peers.files["themes/art/index.json"] =
-      art_index.replace(`"up": "top"`, `"up": "<b>", "<b>": "up"`)
+    serve_index("art", art_index.replace(`"up": "top"`, `"up": "<b>", "<b>": "up"`))
     set_peer_behavior("themes", Behavior { path: "/base", response: :stall })
     run = run_command(command)
     expect run.exit_code == 3 and section(run.stdout, "Alias loops") == "<b> -> up -> <b>"
@@ -891,16 +913,12 @@ test "a web page that's sent in place of a picture is reported, and isn't saved"
 
 test "a gzipped SVG is shown and an XPM is marked, and neither makes the report incomplete" {
   with_servers(command => {
-    Peers.files["themes/art/index.json"] = `
-      {"icons": {"a": [{"file": "a.svgz", "size": 16}], "b": [{"file": "b.png", "size": 16}],
-                 "c": [{"file": "c.svgz", "size": 16}]}}
-      `
+    serve_pictures(["a.svgz", "b.png", "c.svgz"])
     Peers.binary_files["themes/art/a.svgz"] = gzip.compress(helpers.picture("a"))
     Peers.files["themes/art/b.png"] = "/* XPM */\nstatic char *b[] = \{};\n"
     Peers.binary_files["themes/art/c.svgz"] = gzip.compress("<!doctype html><title>Sign in</title>")
-    requests = ["a", "b", "c"].map(name => "\{\"name\": \"{name}\", \"size\": 16}")
 
-    serve_only("editor", requests[..2])
+    serve_apps(["editor a b"])
     run = run_command(command)
     expect run.exit_code == 0 and not run.stdout.contains("Incomplete")
     expect run.stdout.starts_with("art completes 1 of 1 application.")
@@ -908,7 +926,7 @@ test "a gzipped SVG is shown and an XPM is marked, and neither makes the report 
     expect saved_files() == shown_files()
     expect tile_of("b").contains("XPM, not shown")
 
-    serve_only("editor", requests)
+    serve_apps(["editor a b c"])
     with_page = run_command(command)
     expect with_page.exit_code == 3
     expect section(with_page.stdout, "Incomplete")
@@ -918,9 +936,8 @@ test "a gzipped SVG is shown and an XPM is marked, and neither makes the report 
 
 // Leaves one application, whose one request gets this file. Returns the run.
 fn run_with_picture(command: Str, file: [u8]) -> CommandResult {
-  Peers.files["themes/art/index.json"] = `{"icons": {"cut": [{"file": "cut.svg", "size": 16}]}}`
+  serve_pictures(["cut.svg"])
   Peers.binary_files["themes/art/cut.svg"] = copy file
-  serve_apps(["editor cut"])
   run_command(command)
 }
 
@@ -1011,16 +1028,12 @@ test "each selected picture is shown, marked as an XPM or reported, as its conte
   served_pictures: [Picture; 4],
 ) {
   with_servers(command => {
-    var icons = List<Text>(), requests = List<Text>()
+    files = List.filled_by(4, n => "i{n}.{served_pictures[n].extension.name}")
+    serve_pictures(files)
     for n, picture in served_pictures {
-      file = "{n}.{picture.extension.name}"
-      Peers.binary_files["themes/art/{file}"] = picture.body("i{n}")
-      icons.push("\"i{n}\": [\{\"file\": \"{file}\", \"size\": 16}]")
-      requests.push("\{\"name\": \"i{n}\", \"size\": 16}")
+      Peers.binary_files["themes/art/{files[n]}"] = picture.body("i{n}")
     }
 
-    Peers.files["themes/art/index.json"] = "\{\"icons\": \{{icons.join(", ")}}}"
-    serve_only("editor", requests)
     run = run_command(command)
     expect run.stdout.starts_with("art completes 1 of 1 application.")
 
@@ -1033,7 +1046,7 @@ test "each selected picture is shown, marked as an XPM or reported, as its conte
       tile = tile_of("i{n}")
       expect tile.contains("<img ") == (fates[n] is :shown)
       expect tile.contains("XPM, not shown") == (fates[n] is :marked)
-      expect problems.contains(" art/{n}.") == (fates[n] is :reported)
+      expect problems.contains(" art/i{n}.") == (fates[n] is :reported)
       for file in files_in(tile) {
         expect file.ends_with(".{picture.contents.name}")
         expect read_file_bytes("out/{file}") == picture.unpacked("i{n}")
@@ -1042,14 +1055,12 @@ test "each selected picture is shown, marked as an XPM or reported, as its conte
   })
 }
 
+const hundred_names: List<Text> = List.filled_by(100, n => "i{n.zero_pad(2)}")
+const hundred_files: List<Text> = hundred_names.map(name => "16/{name}.svg")
+
 test "a server that's too busy to send pictures isn't asked for every one" {
   with_servers(command => {
-    numbers = List.filled_by(100, n => Int(n))
-    requests = numbers.map(n => "\{\"name\": \"i{n}\", \"size\": 16}")
-    icons = numbers.map(n => "\"i{n}\": [\{\"file\": \"16/{n}.svg\", \"size\": 16}]")
-    Peers.files["apps/index.json"] = `{"applications": ["clock"]}`
-    Peers.files["apps/clock/icons.json"] = "\{\"icons\": [{requests.join(", ")}]}"
-    Peers.files["themes/art/index.json"] = "\{\"icons\": \{{icons.join(", ")}}}"
+    serve_pictures(hundred_files)
     busy = Behavior { path: "/art/16", response: :status(503), headers: [("retry-after", "5")] }
     set_peer_behavior("themes", busy)
 
@@ -1060,33 +1071,22 @@ test "a server that's too busy to send pictures isn't asked for every one" {
   })
 }
 
-fn hundred_names() -> List<Text> { List.filled_by(100, n => "i{n.zero_pad(2)}") }
-
-// editor requests each name, and art has a different picture for each.
-fn serve_pictures(names: [Text]) {
-  icons = names.map(name => "\"{name}\": [\{\"file\": \"{name}.svg\", \"size\": 16}]")
-  Peers.files["themes/art/index.json"] = "\{\"icons\": \{{icons.join(", ")}}}"
-  serve_apps(["editor {names.join(" ")}"])
-}
-
 test "pictures that are wrongly labeled as gzip don't cost me the others" {
   with_servers(command => {
-    names = hundred_names()
-    serve_pictures(names)
-    for name in names[..32] { Peers.labeled_gzip.add("themes/art/{name}.svg") }
+    serve_pictures(hundred_files)
+    for file in hundred_files[..32] { Peers.labeled_gzip.add("themes/art/{file}") }
     run = run_command(command)
     expect run.exit_code == 3
     expect section(run.stdout, "Incomplete").lines().map(line => Text(line.cut(':').0))
-      == names[..32].map(name => "can't read the picture art/{name}.svg")
-    expect shown_pictures() == names[32..].map(name => "themes/art/{name}.svg")
+      == hundred_files[..32].map(file => "can't read the picture art/{file}")
+    expect shown_pictures() == hundred_files[32..].map(file => "themes/art/{file}")
   })
 }
 
 test "lists that are wrongly labeled as gzip don't cost me the others" {
   with_servers(command => {
-    names = hundred_names()
-    serve_apps(names.map(name => name[..]))
-    for name in names[..32] { Peers.labeled_gzip.add("apps/{name}/icons.json") }
+    serve_apps(hundred_names)
+    for name in hundred_names[..32] { Peers.labeled_gzip.add("apps/{name}/icons.json") }
     run = run_command(command)
     expect run.stdout.lines()[0] == "art completes 68 of 68 applications."
     expect run.exit_code == 3 and section(run.stdout, "Incomplete").lines().size == 32
@@ -1095,16 +1095,15 @@ test "lists that are wrongly labeled as gzip don't cost me the others" {
 
 test "after 32 pictures get a 503 on every try, the others aren't asked for" {
   with_servers(command => {
-    names = hundred_names()
-    serve_pictures(names)
-    for name in names[..32] {
-      set_peer_behavior("themes", Behavior { path: "/art/{name}.svg", response: :status(503) })
+    serve_pictures(hundred_files)
+    for file in hundred_files[..32] {
+      set_peer_behavior("themes", Behavior { path: "/art/{file}", response: :status(503) })
     }
 
     since = checkpoint()
     run = run_command(command)
     expect run.exit_code == 3 and run.stdout.count("the server had stopped answering") == 68
-    expect names[32..].all(name => since.outgoing_calls("GET /art/{name}.svg").is_empty())
+    expect hundred_files[32..].all(file => since.outgoing_calls("GET /art/{file}").is_empty())
   })
 }
 
