@@ -1,174 +1,31 @@
 // These tests run the real main against two fake servers, on a simulated machine.
 import gzip
-import json
 import server/scenarios {
-  Behavior, CommandResult, FakeResponse, PeerRequest, Peers, checkpoint, peer_address, run_command,
-  set_peer, set_peer_behavior, check_concurrent, main_host, read_file, read_file_bytes, write_file,
+  Behavior, CommandResult, Peers, check_concurrent, checkpoint, main_host, peer_address, read_file,
+  read_file_bytes, run_command, set_peer, set_peer_behavior, write_file,
 }
 import ./helpers
 import ./model
 import ./reading { files_in, more_item, page_section, section, tiles_in }
+import ./scenes/saved {
+  has_saved_page, saved_files, saved_page, shown_files, shown_pictures, tile_of,
+}
+import ./scenes/servers {
+  Servers, art_index, base_index, first_pictures, four_apps, serve_apps, serve_empty_theme,
+  serve_index, serve_pictures, serve_usual_files, whole_report,
+}
 
 with scenarios
-
-// ## The fake servers
-
-// Each key is a server's name and then a path. A picture is labeled with its own path.
-shared type Servers {
-  files: Map<Text, Text> = Map(),
-  binary_files: Map<Text, List<u8>> = Map(),
-  delays_ms: Map<Text, Int> = Map(),
-  labeled_gzip: Set<Text> = Set(),  // These are sent plain all the same.
-}
-
-Servers is Peers {
-  fn respond(edit self, request: PeerRequest) -> FakeResponse {
-    path = "{request.peer}/{request.route[1..].join("/")}"
-    delay_ms = @delays_ms.get(path) else 0
-    var headers = List<(Text, Text)>()
-    if @labeled_gzip.has(path) { headers.push(("content-encoding", "gzip")) }
-    if @files.get(path) is some(body) { return FakeResponse { body, headers, delay_ms } }
-    if @binary_files.get(path) is some(bytes) { return FakeResponse { binary_body: bytes } }
-    if not path.ends_with(".svg") { return FakeResponse { status: 404 } }
-    FakeResponse { body: helpers.picture(path), headers }
-  }
-}
-
 with Peers = Servers {}
 
-// Sets the list of applications. Each is its id and its requests, as in "mail cut:24@2:dark save",
-// and a request is for 16 light unless it says otherwise. Those in `lost` are listed too, but their
-// own lists get a 404.
-fn serve_apps(apps: [Str], lost: [Str] = []) {
-  var ids = List<Text>()
-  for app in apps {
-    words = app.words().list()
-    requests = words[1..].map(word => request_json(word))
-    Peers.files["apps/{words[0]}/icons.json"] = "\{\"icons\": [{requests.join(", ")}]}"
-    ids.push(words[0])
-  }
-
-  for id in lost {
-    Peers.files.swap_remove("apps/{id}/icons.json")
-    ids.push(id)
-  }
-
-  Peers.files["apps/index.json"] = "\{\"applications\": {json.encode(ids)}}"
-}
-
-// A scale or a variant that the word doesn't give is left to the program's default.
-fn request_json(word: Str) -> Text {
-  parts = word.split(':').list()
-  (size, scale) = (parts.get(1) else "16").cut('@')
-  var fields = "\"name\": \"{parts[0]}\", \"size\": {size}"
-  if scale is some(given) { fields.add(", \"scale\": {given}") }
-  if parts.get(2) is some(variant) { fields.add(", \"variant\": \"{variant}\"") }
-  "\{{fields}}"
-}
-
-fn serve_index(theme: Str, index: Str) { Peers.files["themes/{theme}/index.json"] = index }
-
-// art draws one icon in each of these files, and editor requests them all. An icon is named for its
-// file, so "16/cut.svg" is cut.
-fn serve_pictures(files: [Str]) {
-  var names = List<Text>(), icons = List<Text>()
-  for file in files {
-    name = (file.cut('/').1 else file).cut('.').0
-    names.push(name)
-    icons.push("\"{name}\": [\{\"file\": \"{file}\", \"size\": 16}]")
-  }
-
-  serve_index("art", "\{\"icons\": \{{icons.join(", ")}}}")
-  serve_apps(["editor {names.join(" ")}"])
-}
-
-// art draws nothing, and has no parents.
-fn serve_empty_theme() { serve_index("art", `{"icons": {}}`) }
-
-const four_apps: List<Text> = [
-  "editor cut save",
-  "files cut open trash:32",
-  "mail cut:24:dark save",
-  "viewer zoom",
-]
-
-const art_index = `
-  {"parents": ["gone", "base", "spare"],
-   "aliases": {"open": "save", "up": "top"},
-   "icons": {"save": [{"file": "16/save.svg", "size": 16}]}}
-  `
-
-const base_index = `
-  {"aliases": {"top": "first", "first": "up"},
-   "icons": {"save-as": [{"file": "as.svg", "size": 16, "max_size": 64}]}}
-  `
-
-// Gives the servers what they hold unless a test changes it.
-fn serve_usual_files() {
-  serve_apps(["viewer save-as:24@2:dark", "editor save-as", "mail save:32 save-as", "clock open"])
-  serve_index("art", art_index)
-  serve_index("base", base_index)
-  serve_index("spare", `{"icons": {"save-as": [{"file": "spare.svg", "size": 16}]}}`)
-}
-
-const whole_report = """
-  art completes 1 of 4 applications.
-  Themes searched: art, base
-  Parents that don't exist: gone
-
-  Applications:
-            own  wrong size  generic  borrowed  missing  unknown
-    clock     1           0        0         0        0        0
-    editor    0           0        0         1        0        0
-    mail      0           1        0         1        0        0
-    viewer    0           0        0         1        0        0
-
-  Alias loops:
-    first -> up -> top -> first
-
-  Drawing list:
-    1. save-as: completes editor, viewer; helps mail
-         draw at 16 light, 24@2x dark
-    2. save: helps mail
-         draw at 32 light
-
-  """
-
-// The scene is given the command line.
-fn with_servers(scene: fn(Str)) {
+// Runs a scene on a simulated machine, with the usual files on the servers. The scene is given the
+// command line.
+pub fn with_servers(scene: fn(Str)) {
   command = "art --out out --apps {peer_address("apps")} --themes {peer_address("themes")}"
   scenarios.run(main, autostart: false, () => {
     serve_usual_files()
     scene(command)
   })
-}
-
-// ## What a run saved
-
-fn has_saved_page() -> Bool { read_file("out/index.html") is not none }
-
-fn saved_page() -> Text { read_file("out/index.html") else panic("no page was saved") }
-
-// Returns the page's tile for an icon that's requested once.
-fn tile_of(name: Str) -> Text {
-  tiles = tiles_in(saved_page())
-  tiles.first_where(tile => tile.contains("<b>{name}</b>")) else panic("it has no tile")
-}
-
-// Returns the files that the saved page shows, each once.
-fn shown_files() -> List<Text> {
-  if has_saved_page() { files_in(saved_page()).map(file => "out/{file}") } else { [] }
-}
-
-// Returns each shown picture's path on the server.
-fn shown_pictures() -> List<Text> {
-  shown_files().map(file => helpers.label_of(read_file(file) else "") else "lost")
-}
-
-// Returns every file in the folder of pictures.
-fn saved_files() -> List<Text> {
-  all = main_host().edit_disk(disk => disk.files.keys())
-  all.filter_map(path => "out/pictures/{try path.cut_text("out/pictures/").1}")
 }
 
 // ## The report
@@ -809,7 +666,6 @@ test "with --top, a run that can't list the applications still fails" {
 
 // ## The preview folder
 
-const first_pictures: List<Text> = ["themes/art/16/save.svg", "themes/base/as.svg"]
 const redrawn_pictures: List<Text> = ["themes/art/16/save.svg", "themes/art/new.svg"]
 
 fn draw_save_as() {
