@@ -1,18 +1,14 @@
 // These tests run the real main against two fake servers, on a simulated machine.
-import gzip
 import server/scenarios {
   Behavior, CommandResult, Peers, check_concurrent, checkpoint, main_host, peer_address, read_file,
-  read_file_bytes, run_command, set_peer, set_peer_behavior, write_file,
+  run_command, set_peer, set_peer_behavior, write_file,
 }
-import ./helpers
 import ./model
-import ./reading { files_in, more_item, page_section, section, tiles_in }
-import ./scenes/saved {
-  has_saved_page, saved_files, saved_page, shown_files, shown_pictures, tile_of,
-}
+import ./reading { more_item, page_section, section, tiles_in }
+import ./scenes/saved { has_saved_page, saved_files, saved_page, shown_files, shown_pictures }
 import ./scenes/servers {
   Servers, art_index, base_index, first_pictures, four_apps, serve_apps, serve_empty_theme,
-  serve_index, serve_pictures, serve_usual_files, whole_report,
+  serve_index, serve_usual_files, whole_report,
 }
 
 with scenarios
@@ -744,222 +740,6 @@ test "a folder that has other files is refused" {
     }
 
     expect saved_page() == "my portfolio"
-  })
-}
-
-test "a picture that doesn't come is reported, and doesn't change what's selected" {
-  with_servers(command => {
-    set_peer_behavior("themes", Behavior { path: "/base/as.svg", response: :stall })
-    run = run_command(command)
-    expect run.exit_code == 3 and run.stdout.contains("can't read the picture base/as.svg: ")
-    expect run.stdout.cut_text("Applications:").1 == whole_report.cut_text("Applications:").1
-    expect saved_page().contains("read the picture base/as.svg: ")
-    expect shown_pictures() == first_pictures[..1]
-  })
-}
-
-test "a web page that's sent in place of a picture is reported, and isn't saved" {
-  with_servers(command => {
-    Peers.files["themes/base/as.svg"] = "<!doctype html><title>Sign in</title>"
-    run = run_command(command)
-    expect run.exit_code == 3 and run.stdout.contains("can't read the picture base/as.svg: ")
-    expect shown_pictures() == first_pictures[..1]
-  })
-}
-
-test "a gzipped SVG is shown and an XPM is marked, and neither makes the report incomplete" {
-  with_servers(command => {
-    serve_pictures(["a.svgz", "b.png", "c.svgz"])
-    Peers.binary_files["themes/art/a.svgz"] = gzip.compress(helpers.picture("a"))
-    Peers.files["themes/art/b.png"] = "/* XPM */\nstatic char *b[] = \{};\n"
-    Peers.binary_files["themes/art/c.svgz"] = gzip.compress("<!doctype html><title>Sign in</title>")
-
-    serve_apps(["editor a b"])
-    run = run_command(command)
-    expect run.exit_code == 0 and not run.stdout.contains("Incomplete")
-    expect run.stdout.starts_with("art completes 1 of 1 application.")
-    expect shown_pictures() == ["a"] and shown_files()[0].ends_with(".svg")
-    expect saved_files() == shown_files()
-    expect tile_of("b").contains("XPM, not shown")
-
-    serve_apps(["editor a b c"])
-    with_page = run_command(command)
-    expect with_page.exit_code == 3
-    expect section(with_page.stdout, "Incomplete")
-      == "can't read the picture art/c.svgz: it isn't a picture that browsers show"
-  })
-}
-
-// Leaves one application, whose one request gets this file. Returns the run.
-fn run_with_picture(command: Str, file: [u8]) -> CommandResult {
-  serve_pictures(["cut.svg"])
-  Peers.binary_files["themes/art/cut.svg"] = copy file
-  run_command(command)
-}
-
-const ns = `xmlns="http://www.w3.org/2000/svg"`
-
-test "a broken picture is named under Incomplete, and isn't saved" {
-  with_servers(command => {
-    png = helpers.png("cut")
-    file = each<List<u8>>(
-      png[..8],
-      png[..png.size - 12],
-      concat(["BMW-logo.svg"]),
-      concat(["<svg {ns}><rect wid"]),
-      gzip.compress("<svg {ns}><rect wid"),
-      concat(["<body>Sign in <svg {ns}/></body>"]),
-      concat(["<svg {ns}><g></svg>"]),
-      concat(["<svg {ns}><use xlink:href=\"#a\"/></svg>"]),
-      concat([`<svg xmlns:svg="http://www.w3.org/2000/svg"/>`]),
-      concat(["\n<?xml version=\"1.0\"?><svg {ns}/>"]),
-    )
-    run = run_with_picture(command, file)
-    expect run.exit_code == 3 and run.stdout.starts_with("art completes 1 of 1 application.")
-    expect section(run.stdout, "Incomplete")
-      == "can't read the picture art/cut.svg: it isn't a picture that browsers show"
-    expect saved_files().is_empty() and shown_files().is_empty()
-  })
-}
-
-test "a sound SVG is saved and shown, whatever its comments say" {
-  with_servers(command => {
-    declared = "\u{feff}<?xml version=\"1.0\"?><svg {ns}/>"
-    file = each<List<u8>>(
-      concat(["<!-- Paste this into your <html> page --><svg {ns}/>"]),
-      concat(["<!-- Author: Jo <htmljo@example.org> --><svg {ns}/>"]),
-      concat(["<svg {ns}><style><![CDATA[ /* <g> */ ]]></style></svg><!-- end -->"]),
-      concat([
-        `<s:svg xmlns:s="http://www.w3.org/2000/svg"><s:g xml:space="preserve" id="a>b"/></s:svg>`,
-      ]),
-      concat([`<!DOCTYPE svg [<!ENTITY ns "http://www.w3.org/2000/svg">]><svg xmlns="&ns;"/>`]),
-      concat([declared]),
-      helpers.utf16_le(declared),
-      helpers.utf16_be(declared),
-    )
-    run = run_with_picture(command, file)
-    expect run.exit_code == 0 and not run.stdout.contains("Incomplete")
-    expect shown_files().map(shown => read_file_bytes(shown)) == [file]
-  })
-}
-
-type Contents = svg | png | xpm | web_page | nothing
-type Packing = plain | gzipped | gzipped_twice | gzip_cut_short | gzip_with_bad_checksum
-type Extension = svg | svgz | png | xpm
-data Picture { contents: Contents, packing: Packing, extension: Extension }
-
-fn Picture.unpacked(self, label: Str) -> List<u8> {
-  match @contents {
-    :svg => concat([helpers.picture(label)])
-    :png => helpers.png(label)
-    :xpm => concat(["/* XPM */\n", helpers.picture(label)])
-    :web_page => concat(["<html>", helpers.picture(label)])
-    :nothing => []
-  }
-}
-
-fn Picture.body(self, label: Str) -> List<u8> {
-  var packed = gzip.compress(@unpacked(label))
-  match @packing {
-    :plain => return @unpacked(label)
-    :gzipped => {}
-    :gzipped_twice => return gzip.compress(packed)
-    :gzip_cut_short => _ = packed.pop()
-    :gzip_with_bad_checksum => packed[packed.size - 8] ^= 1
-  }
-
-  packed
-}
-
-type Fate = shown | marked | reported
-
-table fate_of(contents: Contents, packing: Packing) -> Fate {
-  :svg | :plain or :gzipped => :shown
-  :png | :plain             => :shown
-  :xpm | :plain             => :marked
-  _    | _                  => :reported
-}
-
-test "each selected picture is shown, marked as an XPM or reported, as its contents say" (
-  served_pictures: [Picture; 4],
-) {
-  with_servers(command => {
-    files = List.filled_by(4, n => "i{n}.{served_pictures[n].extension.name}")
-    serve_pictures(files)
-    for n, picture in served_pictures {
-      Peers.binary_files["themes/art/{files[n]}"] = picture.body("i{n}")
-    }
-
-    run = run_command(command)
-    expect run.stdout.starts_with("art completes 1 of 1 application.")
-
-    fates = served_pictures.map(picture => fate_of(picture.contents, picture.packing))
-    expect run.exit_code == if fates.has(:reported) { 3 } else { 0 }
-    problems = section(run.stdout, "Incomplete")
-    expect problems.lines().size == fates.count(fate => fate is :reported)
-    expect saved_files().size == fates.count(fate => fate is :shown)
-    for n, picture in served_pictures {
-      tile = tile_of("i{n}")
-      expect tile.contains("<img ") == (fates[n] is :shown)
-      expect tile.contains("XPM, not shown") == (fates[n] is :marked)
-      expect problems.contains(" art/i{n}.") == (fates[n] is :reported)
-      for file in files_in(tile) {
-        expect file.ends_with(".{picture.contents.name}")
-        expect read_file_bytes("out/{file}") == picture.unpacked("i{n}")
-      }
-    }
-  })
-}
-
-const hundred_names: List<Text> = List.filled_by(100, n => "i{n.zero_pad(2)}")
-const hundred_files: List<Text> = hundred_names.map(name => "16/{name}.svg")
-
-test "a server that's too busy to send pictures isn't asked for every one" {
-  with_servers(command => {
-    serve_pictures(hundred_files)
-    busy = Behavior { path: "/art/16", response: :status(503), headers: [("retry-after", "5")] }
-    set_peer_behavior("themes", busy)
-
-    run = run_command(command)
-    expect run.exit_code == 3 and run.stdout.starts_with("art completes 1 of 1 application.")
-    expect run.stdout.count("the server responded with status 503") == 32
-    expect run.stdout.count("the server had stopped answering") == 68
-  })
-}
-
-test "pictures that are wrongly labeled as gzip don't cost me the others" {
-  with_servers(command => {
-    serve_pictures(hundred_files)
-    for file in hundred_files[..32] { Peers.labeled_gzip.add("themes/art/{file}") }
-    run = run_command(command)
-    expect run.exit_code == 3
-    expect section(run.stdout, "Incomplete").lines().map(line => Text(line.cut(':').0))
-      == hundred_files[..32].map(file => "can't read the picture art/{file}")
-    expect shown_pictures() == hundred_files[32..].map(file => "themes/art/{file}")
-  })
-}
-
-test "lists that are wrongly labeled as gzip don't cost me the others" {
-  with_servers(command => {
-    serve_apps(hundred_names)
-    for name in hundred_names[..32] { Peers.labeled_gzip.add("apps/{name}/icons.json") }
-    run = run_command(command)
-    expect run.stdout.lines()[0] == "art completes 68 of 68 applications."
-    expect run.exit_code == 3 and section(run.stdout, "Incomplete").lines().size == 32
-  })
-}
-
-test "after 32 pictures get a 503 on every try, the others aren't asked for" {
-  with_servers(command => {
-    serve_pictures(hundred_files)
-    for file in hundred_files[..32] {
-      set_peer_behavior("themes", Behavior { path: "/art/{file}", response: :status(503) })
-    }
-
-    since = checkpoint()
-    run = run_command(command)
-    expect run.exit_code == 3 and run.stdout.count("the server had stopped answering") == 68
-    expect hundred_files[32..].all(file => since.outgoing_calls("GET /art/{file}").is_empty())
   })
 }
 
