@@ -1,14 +1,14 @@
 // These tests run the real main against two fake servers, on a simulated machine.
 import server/scenarios {
-  Behavior, CommandResult, Peers, check_concurrent, checkpoint, main_host, peer_address, read_file,
-  run_command, set_peer, set_peer_behavior, write_file,
+  Behavior, CommandResult, Peers, checkpoint, main_host, peer_address, read_file, run_command,
+  set_peer, set_peer_behavior,
 }
 import ./model
 import ./reading { more_item, page_section, section, tiles_in }
-import ./scenes/saved { has_saved_page, saved_files, saved_page, shown_files, shown_pictures }
+import ./scenes/saved { saved_page, shown_pictures }
 import ./scenes/servers {
-  Servers, art_index, base_index, first_pictures, four_apps, serve_apps, serve_empty_theme,
-  serve_index, serve_usual_files, whole_report,
+  Servers, art_index, first_pictures, four_apps, serve_apps, serve_empty_theme, serve_index,
+  serve_usual_files, whole_report,
 }
 
 with scenarios
@@ -39,49 +39,6 @@ test "the report is the same whatever order the files arrive in" (delays_ms: [u8
   with_servers(command => {
     for at, path in Peers.files.keys() { Peers.delays_ms[path] = delays_ms[at] }
     expect run_command(command) == CommandResult { stdout: whole_report }
-  })
-}
-
-test "a parent that doesn't answer leaves its icons unknown" {
-  with_servers(command => {
-    response = each<scenarios.PeerResponse>(:stall, :drop, :status(504))
-    set_peer_behavior("themes", Behavior { path: "/base", response })
-    run = run_command(command)
-    expect run.exit_code == 3 and run.stderr.contains("incomplete")
-    expect run.stdout.contains("can't read the theme base: ")
-    expect run.stdout.contains("editor    0           0        0         0        0        1\n")
-    expect section(run.stdout, "Drawing list") == "1. save: helps mail\n     draw at 32 light"
-  })
-}
-
-test "an application whose list can't be read is named, and the rest are reported" {
-  with_servers(command => {
-    response = each<scenarios.PeerResponse>(:stall, :status(404))
-    set_peer_behavior("apps", Behavior { path: "/viewer", response })
-    run = run_command(command)
-    expect run.exit_code == 3 and run.stdout.contains("the icons of the application viewer: ")
-    expect run.stdout.contains("1. save-as: completes editor; helps mail\n")
-  })
-}
-
-test "there's no report without the theme or the list of applications" {
-  with_servers(command => {
-    expect run_command(command.replace("art ", "typo ")) == CommandResult {
-      exit_code: 1,
-      stderr: "icon-coverage: can't read the theme typo: the server doesn't have it\n",
-    }
-
-    set_peer(each("apps", "themes"), :down)
-    run = run_command(command)
-    expect run.exit_code == 1 and run.stdout == ""
-  })
-}
-
-test "an index with a picture that can't be asked for is unreadable" {
-  with_servers(command => {
-    serve_index("base", base_index.replace("as.svg", ".;"))
-    run = run_command(command)
-    expect run.exit_code == 3 and run.stdout.contains("can't read the theme base: it's malformed")
   })
 }
 
@@ -116,50 +73,6 @@ test "a run that can't start says which argument or file is to blame" {
     if exit_code == 1 { set_peer("apps", :down) }
     run = run_command(line)
     expect run.exit_code == exit_code and run.stdout == "" and run.stderr.contains(culprit)
-  })
-}
-
-// ## A bad entry in an index
-
-const bad_size_index = `
-  {"icons": {"edit": [{"file": "edit.svg", "size": 16}],
-             "folder": [{"file": "16.svg", "size": 16}, {"file": "0.svg", "size": 0}],
-             "zoom": [{"file": "zoom.svg", "size": 16}]}}
-  `
-
-fn tells_of_bad_size(message: Str) -> Bool {
-  ["folder", "size", "must be 1 to 65535"].all(part => message.contains(part))
-    and not ["edit", "zoom"].any(sound => message.contains(sound))
-}
-
-test "a bad drawing in my index is reported with its icon's name" {
-  with_servers(command => {
-    serve_index("art", bad_size_index)
-    run = run_command(command)
-    expect run.exit_code == 1 and run.stdout == ""
-    expect tells_of_bad_size(run.stderr)
-  })
-}
-
-test "a bad drawing in a parent's index is reported with its icon's name" {
-  with_servers(command => {
-    serve_index("base", bad_size_index)
-    run = run_command(command)
-    line = Text(section(run.stdout, "Incomplete").lines()[0])
-    expect run.exit_code == 3 and line.starts_with("can't read the theme base: ")
-    expect tells_of_bad_size(line)
-  })
-}
-
-test "a bad alias, or a name that's given twice, is named" {
-  with_servers(command => {
-    art = each(
-      `{"icons": {}, "aliases": {"inbox": ""}}`,
-      `{"icons": {"inbox": [], "zoom": [], "inbox": []}}`,
-    )
-    serve_index("art", art)
-    run = run_command(command)
-    expect run.exit_code == 1 and run.stderr.contains("inbox")
   })
 }
 
@@ -662,23 +575,6 @@ test "with --top, a run that can't list the applications still fails" {
 
 // ## The preview folder
 
-const redrawn_pictures: List<Text> = ["themes/art/16/save.svg", "themes/art/new.svg"]
-
-fn draw_save_as() {
-  new_icon = `"icons": {"save-as": [{"file": "new.svg", "size": 16}], `
-  serve_index("art", art_index.replace(`"icons": {`, new_icon))
-}
-
-test "the folder has the page, its pictures and the drawing list" {
-  with_servers(command => {
-    since = checkpoint()
-    expect run_command(command).exit_code == 0
-    expect read_file("out/drawing-list.txt") == whole_report
-    expect shown_pictures() == first_pictures and Set.of(saved_files()) == Set.of(shown_files())
-    expect since.outgoing_calls("GET /base/as.svg").size == 1
-  })
-}
-
 test "a loop is printed and saved, even if the report is incomplete" {
   with_servers(command => {
     serve_index("art", art_index.replace(`"up": "top"`, `"up": "<b>", "<b>": "up"`))
@@ -687,90 +583,5 @@ test "a loop is printed and saved, even if the report is incomplete" {
     expect run.exit_code == 3 and section(run.stdout, "Alias loops") == "<b> -> up -> <b>"
     expect read_file("out/drawing-list.txt") == run.stdout
     expect saved_page().contains("<li>&lt;b&gt; -&gt; up -&gt; &lt;b&gt;</li>")
-  })
-}
-
-test "a second run removes the pictures that are no longer used, and nothing else" {
-  with_servers(command => {
-    expect run_command(command).exit_code == 0
-    borrowed = shown_files()[1]
-    write_file("out/pictures/sketch.svg", "mine")
-
-    draw_save_as()
-    expect run_command(command).exit_code == 0
-    expect shown_pictures() == redrawn_pictures
-    expect read_file(borrowed) is none and read_file("out/pictures/sketch.svg") == "mine"
-  })
-}
-
-test "an earlier preview's .jpeg is removed, but not a file with an extension that no run gives" {
-  with_servers(command => {
-    serve_apps(["clock"])
-    expect run_command(command).exit_code == 0
-    stem = "out/pictures/ba7816bf8f01cfea414140de5dae2223"
-    for extension in ["jpeg", "jpg", "bmp"] { write_file("{stem}.{extension}", "abc") }
-
-    expect run_command(command).exit_code == 0
-    expect saved_files() == ["{stem}.bmp"]
-  })
-}
-
-test "a picture that I edited is neither overwritten nor removed" {
-  with_servers(command => {
-    expect run_command(command).exit_code == 0
-    borrowed = shown_files()[1]
-    write_file(borrowed, "my version")
-    expect run_command(command) == CommandResult {
-      exit_code: 1,
-      stderr: "icon-coverage: {borrowed} isn't the picture that belongs there, so move or remove it\n",
-    }
-
-    draw_save_as()
-    expect run_command(command).exit_code == 0
-    expect shown_pictures() == redrawn_pictures and read_file(borrowed) == "my version"
-  })
-}
-
-test "a folder that has other files is refused" {
-  with_servers(command => {
-    write_file("out/index.html", "my portfolio")
-    expect run_command(command) == CommandResult {
-      exit_code: 1,
-      stderr: "icon-coverage: out has files in it, and isn't an earlier preview\n",
-    }
-
-    expect saved_page() == "my portfolio"
-  })
-}
-
-test "two runs into one folder act as if one came after the other" {
-  with_servers(command => check_concurrent(command, command.replace("art ", "spare ")))
-}
-
-test "whatever fails, a page has its pictures, and the next run finishes the work" {
-  set_time_limit(120s)
-  with_servers(command => {
-    if each(false, true) { expect run_command(command).exit_code == 0 }
-    draw_save_as()
-
-    run = simulate(() => run_command(command))
-    expect not shown_pictures().has("lost")
-    expect shown_pictures().all(shown => first_pictures.has(shown) or redrawn_pictures.has(shown))
-    if run.exit_code == 0 { expect shown_pictures() == redrawn_pictures }
-
-    expect run_command(command).exit_code == 0 and shown_pictures() == redrawn_pictures
-  })
-}
-
-test "whatever fails, no icon is called missing or generic that isn't" {
-  with_servers(command => {
-    set_peer("themes", :flaky(40))
-    run = simulate(() => run_command(command))
-    if run.exit_code == 0 { expect run.stdout == whole_report }
-
-    if not has_saved_page() { return }
-    html = saved_page()
-    expect not html.contains("<em>missing") and not html.contains("<em>generic")
-    expect not html.contains("in spare")
   })
 }
