@@ -9,13 +9,14 @@ import ./report { LeftOut }
 import ./resolve { Pick, Status }
 import ./survey { Survey }
 import ./themes { Lineage }
+import ./wording
 
 const style: Html = embed "style.html"
 
 pub fn render(found: Survey, shown: Pictures, top: EntryLimit?) -> Html {
-  summary = report.summary(found).map(line => paragraph(line))
+  summary = wording.summary(found).map(line => paragraph(line))
   problems = report.problems(found, shown, top).map(problem => list_item(problem))
-  loops = found.loops.map(chain => list_item(report.describe_loop(chain)))
+  loops = found.loops.map(chain => list_item(wording.describe_loop(chain)))
   plan: Html = if found.plan is some(made) { plan_section(made, top) } else { "" }
   suggestions = excerpts.of(found.suggestions.map(suggestion => suggestion_item(suggestion)), top)
   apps = found.apps.map(app => app_section(app, found.lineage, shown))
@@ -48,7 +49,7 @@ fn list_section(title: Str, items: [Html]) -> Html {
 fn with_more(take excerpt: Excerpt<Html>) -> List<Html> {
   var items = take excerpt.shown
   if excerpt.more > 0 {
-    items.push("<li style='list-style: none'>{report.describe_more(excerpt.more)}</li>\n")
+    items.push("<li style='list-style: none'>{wording.describe_more(excerpt.more)}</li>\n")
   }
 
   items
@@ -59,16 +60,16 @@ fn plan_section(plan: Plan, top: EntryLimit?) -> Html {
   var items = List<Html>()
   for at, step in plan.steps {
     icons = step.icons.map(icon => icon_item(icon))
-    items.push("<li>{report.describe_step(at, step)}<ul>\n{icons}</ul></li>\n")
+    items.push("<li>{wording.describe_step(at, step)}<ul>\n{icons}</ul></li>\n")
   }
 
   items.append(with_more(excerpts.of(report.left_out(plan), top).map(app => left_out_item(app))))
-  summary = paragraph(report.describe_plan(plan))
+  summary = paragraph(wording.describe_plan(plan))
   "<h2>Plan</h2>{summary}\n<ol style='list-style: none'>\n{items}</ol>\n"
 }
 
 fn icon_item(icon: Icon) -> Html {
-  "<li><b>{icon.name}</b>: draw at {report.describe_drawings(icon)}</li>\n"
+  "<li><b>{icon.name}</b>: draw at {wording.describe_drawings(icon)}</li>\n"
 }
 
 fn left_out_item(app: LeftOut) -> Html {
@@ -78,12 +79,12 @@ fn left_out_item(app: LeftOut) -> Html {
 }
 
 fn extra_item(extra: Extra) -> Html {
-  "<li><b>{extra.name}</b>: {report.describe_extra(extra)}</li>\n"
+  "<li><b>{extra.name}</b>: {wording.describe_extra(extra)}</li>\n"
 }
 
 fn suggestion_item(suggestion: Suggestion) -> Html {
-  benefit = report.describe_benefit(suggestion)
-  drawings = report.describe_drawings(suggestion.icon)
+  benefit = wording.describe_benefit(suggestion)
+  drawings = wording.describe_drawings(suggestion.icon)
   "<li><b>{suggestion.icon.name}</b> {benefit} <small>Draw at {drawings}</small></li>\n"
 }
 
@@ -107,7 +108,7 @@ fn tile(answer: Answer, lineage: Lineage, shown: Pictures) -> Html {
 
   """
     <figure class="{status.name}"><div class="{request.form.variant.name}">{picture}</div>
-    <figcaption><b>{request.name}</b> <small>{report.describe_form(request.form)}</small>
+    <figcaption><b>{request.name}</b> <small>{wording.describe_form(request.form)}</small>
     <em>{status.label}</em> {origin}</figcaption></figure>
 
     """

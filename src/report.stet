@@ -1,22 +1,22 @@
-// The survey in words, and as a plain text report.
+// The survey as a plain text report.
 import unicode
 import ./drawings { Form }
 import ./excerpts { EntryLimit, Excerpt }
 import ./loops { Loop }
-import ./names { Id }
 import ./pictures { Pictures }
 import ./plans { Extra, Plan, Step }
 import ./ranking { Icon, Suggestion }
 import ./resolve { Status }
 import ./survey { Survey }
+import ./wording
 
 pub fn text(found: Survey, shown: Pictures, top: EntryLimit?) -> Text {
-  var out = "{summary(found).join("\n")}\n"
+  var out = "{wording.summary(found).join("\n")}\n"
   add_section(edit out, "Incomplete", with_more(problems(found, shown, top)))
   add_section(edit out, "Applications", application_table(found, top))
 
   // `top` doesn't apply here, since every loop has to be reported.
-  add_section(edit out, "Alias loops", found.loops.map(chain => describe_loop(chain)))
+  add_section(edit out, "Alias loops", found.loops.map(chain => wording.describe_loop(chain)))
   if found.plan is some(plan) { add_section(edit out, "Plan", plan_lines(plan, top)) }
   add_section(edit out, "Drawing list", drawing_list(found.suggestions, top))
   out
@@ -30,24 +30,7 @@ fn add_section(edit out: Text, title: Str, lines: [Text]) {
 
 fn with_more(take excerpt: Excerpt<Text>) -> List<Text> {
   var lines = take excerpt.shown
-  if excerpt.more > 0 { lines.push(describe_more(excerpt.more)) }
-  lines
-}
-
-pub fn describe_more(count: Size) -> Text { "and {count.with_commas()} more" }
-
-// Returns the lines that head a report.
-pub fn summary(found: Survey) -> List<Text> {
-  complete = found.apps.count(app => app.is_complete()).with_commas()
-  total = found.apps.size.with_noun("application", "applications")
-  var lines: List<Text> = [
-    "{found.theme} completes {complete} of {total}.",
-    "Themes searched: {list_ids(found.lineage.themes.map(theme => theme.id))}",
-  ]
-  if not found.lineage.absent.is_empty() {
-    lines.push("Parents that don't exist: {list_ids(found.lineage.absent)}")
-  }
-
+  if excerpt.more > 0 { lines.push(wording.describe_more(excerpt.more)) }
   lines
 }
 
@@ -81,8 +64,8 @@ fn drawing_list(suggestions: [Suggestion], top: EntryLimit?) -> List<Text> {
   var entries = List<Text>()
   for at, suggestion in suggestions {
     entries.push("""
-      {at + 1}. {suggestion.icon.name}: {describe_benefit(suggestion)}
-             draw at {describe_drawings(suggestion.icon)}
+      {at + 1}. {suggestion.icon.name}: {wording.describe_benefit(suggestion)}
+             draw at {wording.describe_drawings(suggestion.icon)}
       """)
   }
 
@@ -90,11 +73,11 @@ fn drawing_list(suggestions: [Suggestion], top: EntryLimit?) -> List<Text> {
 }
 
 fn plan_lines(plan: Plan, top: EntryLimit?) -> List<Text> {
-  var lines: List<Text> = [describe_plan(plan)]
+  var lines: List<Text> = [wording.describe_plan(plan)]
   for at, step in plan.steps {
-    lines.push(describe_step(at, step))
+    lines.push(wording.describe_step(at, step))
     for icon in step.icons {
-      lines.push("  {icon.name}: draw at {describe_drawings(icon)}")
+      lines.push("  {icon.name}: draw at {wording.describe_drawings(icon)}")
     }
   }
 
@@ -104,21 +87,11 @@ fn plan_lines(plan: Plan, top: EntryLimit?) -> List<Text> {
 // An application's lines are one entry, so those after the first carry all of their indentation.
 fn left_out_entry(app: LeftOut) -> Text {
   var entry = copy app.line
-  for extra in app.extras { entry.add("\n    {extra.name}: {describe_extra(extra)}") }
-  entry
-}
-
-pub fn describe_plan(plan: Plan) -> Text {
-  if plan.steps.is_empty() {
-    return "Nothing more can be completed with {plan.max_icons.with_noun("icon")}."
+  for extra in app.extras {
+    entry.add("\n    {extra.name}: {wording.describe_extra(extra)}")
   }
 
-  completed = plan.steps.sum(step => step.completes.size).with_noun("more application")
-  "Draw {plan.icon_count().with_noun("icon")} to complete {completed}."
-}
-
-pub fn describe_step(at: Size, step: Step) -> Text {
-  "Step {at + 1} completes {list_ids(step.completes)}"
+  entry
 }
 
 // An application that the plan doesn't complete. `extras` go under its line.
@@ -136,36 +109,3 @@ pub fn left_out(plan: Plan) -> List<LeftOut> {
 
   short + unplannable
 }
-
-pub fn describe_extra(extra: Extra) -> Text { "also draw at {describe_forms(extra.forms)}" }
-
-// The first name is repeated at the end, as in "a -> b -> a".
-pub fn describe_loop(chain: Loop) -> Text {
-  (chain + chain[..1]).map(name => "{name}").join(" -> ")
-}
-
-pub fn describe_benefit(suggestion: Suggestion) -> Text {
-  completed = Set.of(suggestion.completes)
-  others = suggestion.helps.filter(id => not completed.has(id))
-  var parts = List<Text>()
-  if not completed.is_empty() { parts.push("completes {list_ids(suggestion.completes)}") }
-  if not others.is_empty() { parts.push("helps {list_ids(others)}") }
-  parts.join("; ")
-}
-
-// Returns the forms to draw the icon in, and then any warning.
-pub fn describe_drawings(icon: Icon) -> Text {
-  forms = describe_forms(icon.forms)
-  alias = icon.warning else return forms
-  listed = alias.variant.other()
-  "{forms} ({listed.name} only: in {alias.variant.name} it's an alias of {alias.target})"
-}
-
-fn describe_forms(forms: [Form]) -> Text { forms.map(form => describe_form(form)).join(", ") }
-
-pub fn describe_form(form: Form) -> Text {
-  scale = if form.scale == 1 { "" } else { "@{form.scale}x" }
-  "{form.size}{scale} {form.variant.name}"
-}
-
-fn list_ids(ids: [Id]) -> Text { ids.map(id => "{id}").join(", ") }
