@@ -18,6 +18,8 @@ pub fn of<T>(take entries: List<T>, top: EntryLimit?) -> Excerpt<T> {
   Excerpt { more: total - entries.size, shown: entries }
 }
 
+pub fn whole<T>(take entries: List<T>) -> Excerpt<T> { of(entries, none) }
+
 pub fn Excerpt.map<T, U>(self, change: fn(T) -> U) -> Excerpt<U> {
   Excerpt { shown: @shown.map(change), more: @more }
 }

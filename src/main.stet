@@ -10,6 +10,7 @@ import system
 import ./excerpts { EntryLimit }
 import ./fetch { Server }
 import ./names
+import ./outline
 import ./page
 import ./pictures
 import ./plans { Goal, IconLimit }
@@ -68,8 +69,9 @@ fn run(options: Options, app_server: Server, theme_server: Server) -> u8 {
   }
 
   shown = pictures.download(theme_server, found)
-  text = report.text(found, shown, options.top)
-  html = page.render(found, shown, options.top).text()
+  sections = outline.of(found, shown, options.top)
+  text = report.text(sections)
+  html = page.render(sections, found, shown).text()
   preview.save(options.out.path(), shown.contents, html, text) catch e {
     return complain(exit_failed, match e {
       NotAPreview(_) => "{options.out} has files in it, and isn't an earlier preview"

@@ -1,11 +1,8 @@
 // The preview's web page, which shows each application with the icons that it would get.
 import markup
 import ./coverage { Answer, Coverage }
-import ./excerpts { EntryLimit, Excerpt }
+import ./outline { Entry, Line, Outline, Section }
 import ./pictures { Pictures }
-import ./plans { Extra, Plan }
-import ./ranking { Icon, Suggestion }
-import ./report { LeftOut }
 import ./resolve { Pick, Status }
 import ./survey { Survey }
 import ./themes { Lineage }
@@ -13,12 +10,9 @@ import ./wording
 
 const style: Html = embed "style.html"
 
-pub fn render(found: Survey, shown: Pictures, top: EntryLimit?) -> Html {
-  summary = wording.summary(found).map(line => paragraph(line))
-  problems = report.problems(found, shown, top).map(problem => list_item(problem))
-  loops = found.loops.map(chain => list_item(wording.describe_loop(chain)))
-  plan: Html = if found.plan is some(made) { plan_section(made, top) } else { "" }
-  suggestions = excerpts.of(found.suggestions.map(suggestion => suggestion_item(suggestion)), top)
+// In place of the report's table of applications, the page has each one's tiles.
+pub fn render(report: Outline, found: Survey, shown: Pictures) -> Html {
+  summary = report.summary.map(line => paragraph(line))
   apps = found.apps.map(app => app_section(app, found.lineage, shown))
   """
     <!doctype html>
@@ -29,9 +23,9 @@ pub fn render(found: Survey, shown: Pictures, top: EntryLimit?) -> Html {
     {style}
     <h1>Icon coverage of {found.theme}</h1>
     {summary}
-    {list_section("Incomplete", with_more(problems))}
-    {list_section("Alias loops", loops)}
-    {plan}{list_section("Drawing list", with_more(suggestions))}
+    {numbered_list(report.problems, item)}
+    {numbered_list(report.loops, item)}
+    {plan_list(report.plan)}{numbered_list(report.drawing_list, drawing_item)}
     {apps}
     </html>
 
@@ -39,54 +33,57 @@ pub fn render(found: Survey, shown: Pictures, top: EntryLimit?) -> Html {
 }
 
 fn paragraph(text: Str) -> Html { "<p>{text}</p>" }
-fn list_item(text: Str) -> Html { "<li>{text}</li>\n" }
 
-fn list_section(title: Str, items: [Html]) -> Html {
-  if items.is_empty() { "" } else { "<h2>{title}</h2><ol>\n{items}</ol>" }
-}
+// ## The report's sections
 
-// The last line isn't an entry, so it gets no number.
-fn with_more(take excerpt: Excerpt<Html>) -> List<Html> {
-  var items = take excerpt.shown
-  if excerpt.more > 0 {
-    items.push("<li style='list-style: none'>{wording.describe_more(excerpt.more)}</li>\n")
-  }
-
-  items
+fn numbered_list(section: Section, item_for: fn(Entry) -> Html) -> Html {
+  if section.is_empty() { return "" }
+  "{heading(section)}<ol>\n{items(section, item_for)}</ol>"
 }
 
 // The steps have their numbers in their words, so the list shows none of its own.
-fn plan_section(plan: Plan, top: EntryLimit?) -> Html {
-  var items = List<Html>()
-  for at, step in plan.steps {
-    icons = step.icons.map(icon => icon_item(icon))
-    items.push("<li>{wording.describe_step(at, step)}<ul>\n{icons}</ul></li>\n")
+fn plan_list(section: Section) -> Html {
+  if section.is_empty() { return "" }
+  "{heading(section)}\n<ol style='list-style: none'>\n{items(section, item)}</ol>\n"
+}
+
+fn heading(section: Section) -> Html {
+  intro: Html = if section.intro is some(line) { paragraph(line) } else { "" }
+  "<h2>{section.title}</h2>{intro}"
+}
+
+// The count of those that were cut isn't an entry, so it gets no number.
+fn items(section: Section, item_for: fn(Entry) -> Html) -> List<Html> {
+  var all = section.entries.shown.map(item_for)
+  if section.entries.more > 0 {
+    all.push("<li style='list-style: none'>{wording.describe_more(section.entries.more)}</li>\n")
   }
 
-  items.append(with_more(excerpts.of(report.left_out(plan), top).map(app => left_out_item(app))))
-  summary = paragraph(wording.describe_plan(plan))
-  "<h2>Plan</h2>{summary}\n<ol style='list-style: none'>\n{items}</ol>\n"
+  all
 }
 
-fn icon_item(icon: Icon) -> Html {
-  "<li><b>{icon.name}</b>: draw at {wording.describe_drawings(icon)}</li>\n"
+fn item(entry: Entry) -> Html {
+  if entry.under.is_empty() { return "<li>{line_markup(entry.line)}</li>\n" }
+  under = entry.under.map<Html>(line => "<li>{line_markup(line)}</li>\n")
+  "<li>{line_markup(entry.line)}<ul>\n{under}</ul></li>\n"
 }
 
-fn left_out_item(app: LeftOut) -> Html {
-  if app.extras.is_empty() { return list_item(app.line) }
-  extras = app.extras.map(extra => extra_item(extra))
-  "<li>{app.line}<ul>\n{extras}</ul></li>\n"
+// An entry of the drawing list is set on one line, and ends with what's under it in small type.
+fn drawing_item(entry: Entry) -> Html {
+  under = entry.under.map<Html>(line => " <small>{capitalized(line.words)}</small>")
+  "<li>{line_markup(entry.line, after_name: " ")}{under}</li>\n"
 }
 
-fn extra_item(extra: Extra) -> Html {
-  "<li><b>{extra.name}</b>: {wording.describe_extra(extra)}</li>\n"
+fn line_markup(line: Line, after_name: Str = ": ") -> Html {
+  if line.icon is some(name) { "<b>{name}</b>{after_name}{line.words}" } else { "{line.words}" }
 }
 
-fn suggestion_item(suggestion: Suggestion) -> Html {
-  benefit = wording.describe_benefit(suggestion)
-  drawings = wording.describe_drawings(suggestion.icon)
-  "<li><b>{suggestion.icon.name}</b> {benefit} <small>Draw at {drawings}</small></li>\n"
+fn capitalized(words: Str) -> Text {
+  first = words.first_bytes(1)
+  first.upper_ascii() + words[first.size..]
 }
+
+// ## The applications
 
 fn app_section(app: Coverage, lineage: Lineage, shown: Pictures) -> Html {
   counts = Status.all

@@ -24,7 +24,8 @@ fn page_for(contents: [Str], name: Str, goal: Goal? = none) -> Text {
   }
 
   file_names: Map<Source, Text> = Map.of_pairs([(Source { theme: "t1", file: "b" }, "0f.svg")])
-  render(found, Pictures { file_names }, none).text()
+  shown = Pictures { file_names }
+  render(outline.of(found, shown, none), found, shown).text()
 }
 
 test "a borrowed icon is shown in the form that was asked for, with where it came from" {

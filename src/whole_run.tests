@@ -10,6 +10,7 @@ import ./fetch { Server }
 import ./helpers
 import ./model
 import ./names { Id, Name }
+import ./outline
 import ./page
 import ./pictures
 import ./plans { Goal }
@@ -40,8 +41,9 @@ fn run(world: World, goal: Goal? = none, top: EntryLimit? = none) -> Run {
 
   asked.dedup()
   shown = with Http = edit http { pictures.download(themes, found) }
-  text = report.text(found, shown, top)
-  Run { asked, text, html: page.render(found, shown, top).text(), found }
+  sections = outline.of(found, shown, top)
+  text = report.text(sections)
+  Run { asked, text, html: page.render(sections, found, shown).text(), found }
 }
 
 // A picture is labeled with its path on the server.

@@ -2,7 +2,7 @@
 import ./drawings { Form }
 import ./loops { Loop }
 import ./names { Id }
-import ./plans { Extra, Plan, Step }
+import ./plans { Extra, Plan, Shortfall, Step }
 import ./ranking { Icon, Suggestion }
 import ./survey { Survey }
 
@@ -34,6 +34,14 @@ pub fn describe_step(at: Size, step: Step) -> Text {
   "Step {at + 1} completes {list_ids(step.completes)}"
 }
 
+pub fn describe_shortfall(app: Shortfall) -> Text {
+  "{app.id} needs {app.lacking.size.with_noun("more icon")}"
+}
+
+pub fn describe_unplannable(id: Id) -> Text {
+  "{id} can't be planned, since a file couldn't be read"
+}
+
 pub fn describe_extra(extra: Extra) -> Text { "also draw at {describe_forms(extra.forms)}" }
 
 // The first name is repeated at the end, as in "a -> b -> a".
@@ -50,12 +58,12 @@ pub fn describe_benefit(suggestion: Suggestion) -> Text {
   parts.join("; ")
 }
 
-// Returns the forms to draw the icon in, and then any warning.
+// Says which forms to draw the icon in, and then gives any warning.
 pub fn describe_drawings(icon: Icon) -> Text {
-  forms = describe_forms(icon.forms)
-  alias = icon.warning else return forms
+  words = "draw at {describe_forms(icon.forms)}"
+  alias = icon.warning else return words
   listed = alias.variant.other()
-  "{forms} ({listed.name} only: in {alias.variant.name} it's an alias of {alias.target})"
+  "{words} ({listed.name} only: in {alias.variant.name} it's an alias of {alias.target})"
 }
 
 fn describe_forms(forms: [Form]) -> Text { forms.map(form => describe_form(form)).join(", ") }
