@@ -1,20 +1,25 @@
 // Tells a picture's format from its contents. A server may send a web page or an error with a 200,
 // and a file's name may not match what's in it.
 import gzip
-import ./headers
+import ./bitmaps
 import ./svg
 
 const max_unpacked_bytes = 16 << 20
-const png_signature: [u8; 8] = [0x89, 'P', 'N', 'G', '\r', '\n', 0x1a, '\n']
 
 // A browser goes by a local file's extension to tell an SVG, and by the contents for the rest.
-pub table Format | extension: Str {
+// `old_extension` is one that no run gives any more, but that an earlier preview may have.
+pub table Format | extension: Str | old_extension: Str? = none {
   svg            | "svg"
   png            | "png"
-  jpeg           | "jpg"
+  jpeg           | "jpg"          | "jpeg"
   gif            | "gif"
   webp           | "webp"
   other          | "image"  // AVIF, BMP or ICO
+}
+
+// Whether a picture that a run saved could have this extension.
+pub fn is_extension(text: Str) -> Bool {
+  Format.all.any(format => format.extension == text or format.old_extension == text)
 }
 
 // An XPM is a sound picture that browsers don't show.
@@ -36,37 +41,18 @@ pub fn picture_in(take file: List<u8>) -> Picture? {
 
 // Returns none for a file that isn't a sound picture, as far as README.md says that's checked.
 fn format_of(bytes: [u8]) -> Format? {
-  if binary_format_of(bytes) is some(format) { return format }
+  if bitmap_format_of(bytes) is some(format) { return format }
   if svg.is_sound(bytes) { :svg } else { none }
 }
 
-fn binary_format_of(bytes: [u8]) -> Format? {
+fn bitmap_format_of(bytes: [u8]) -> Format? {
   // Text can spell a header, as "GIF89a is a format" does. Every real file has a zero in it.
   if not bytes.has(0) { return none }
 
-  if is_whole_png(bytes) { return :png }
-  if headers.is_jpeg(bytes) { return :jpeg }
-  if headers.is_gif(bytes) { return :gif }
-  if headers.is_webp(bytes) { return :webp }
-  if headers.is_avif(bytes) or headers.is_bmp(bytes) or headers.is_ico(bytes) { return :other }
+  if bitmaps.is_png(bytes) { return :png }
+  if bitmaps.is_jpeg(bytes) { return :jpeg }
+  if bitmaps.is_gif(bytes) { return :gif }
+  if bitmaps.is_webp(bytes) { return :webp }
+  if bitmaps.is_avif(bytes) or bitmaps.is_bmp(bytes) or bitmaps.is_ico(bytes) { return :other }
   none
-}
-
-// Each chunk has its contents' size, its kind, its contents and a checksum. It goes by the sizes,
-// since the contents may spell "IEND" too.
-fn is_whole_png(bytes: [u8]) -> Bool {
-  var rest = bytes.strip_prefix(png_signature) else return false
-  var has_header = false, has_pixels = false
-  while rest.be32(0) is some(size) and Int(size) <= rest.size - 12 {
-    match rest[4..8] {
-      ['I', 'H', 'D', 'R'] => has_header = true
-      ['I', 'D', 'A', 'T'] => has_pixels = true
-      ['I', 'E', 'N', 'D'] => return has_header and has_pixels
-      else => {}
-    }
-
-    rest = rest[12 + Int(size)..]
-  }
-
-  false
 }

@@ -11,9 +11,6 @@ import ./themes { Lineage }
 
 const hash_digits = 32
 
-// Each format's extension, and "jpeg", which an earlier preview may have.
-const extensions: List<Text> = ["svg", "png", "webp", "gif", "jpg", "jpeg", "image"]
-
 // Where a picture is on the theme server.
 pub data Source { theme: Id, file: FilePath }
 
@@ -40,7 +37,7 @@ pub fn download(server: Server, found: Survey) -> Pictures {
   var pictures = Pictures {}
   for at, one in take fetched {
     source = sources[at]
-    picture = picture_in(one) catch Unavailable { cause } {
+    picture = usable_picture(one) catch Unavailable { cause } {
       pictures.problems.push("can't read the picture {source.theme}/{source.file}: {cause}")
       continue
     }
@@ -58,7 +55,7 @@ pub fn download(server: Server, found: Survey) -> Pictures {
   pictures
 }
 
-fn picture_in(take fetched: fetch.Fetched<List<u8>>) -> Picture {
+fn usable_picture(take fetched: fetch.Fetched<List<u8>>) -> Picture {
   formats.picture_in(fetched.value())
     else fail Unavailable { cause: "it isn't a picture that browsers show" }
 }
@@ -86,5 +83,5 @@ pub fn is_file_name(name: Str) -> Bool {
   (hash, some(extension)) = name.cut('.') else return false
   hash.size == hash_digits
     and hash.bytes.all(digit => digit is '0'..='9' | 'a'..='f')
-    and extensions.any(known => known == extension)
+    and formats.is_extension(extension)
 }

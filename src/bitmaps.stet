@@ -1,4 +1,26 @@
-// Says whether a file has the whole header of a binary picture format.
+// Says whether a file is a sound picture in one of the binary formats. A PNG has to be whole, and
+// each of the others needs only its whole header.
+
+const png_signature: [u8; 8] = [0x89, 'P', 'N', 'G', '\r', '\n', 0x1a, '\n']
+
+// Each chunk has its contents' size, its kind, its contents and a checksum. It goes by the sizes,
+// since the contents may spell "IEND" too.
+pub fn is_png(file: [u8]) -> Bool {
+  var rest = file.strip_prefix(png_signature) else return false
+  var has_header = false, has_pixels = false
+  while rest.be32(0) is some(size) and Int(size) <= rest.size - 12 {
+    match rest[4..8] {
+      ['I', 'H', 'D', 'R'] => has_header = true
+      ['I', 'D', 'A', 'T'] => has_pixels = true
+      ['I', 'E', 'N', 'D'] => return has_header and has_pixels
+      else => {}
+    }
+
+    rest = rest[12 + Int(size)..]
+  }
+
+  false
+}
 
 pub fn is_jpeg(file: [u8]) -> Bool {
   if file is not [0xff, 0xd8, 0xff, ..] { return false }
