@@ -1,5 +1,3 @@
-import codec
-import crc
 import ./drawings { Drawing, Form, IconSize, Variant }
 import ./names { FilePath, Id, Name }
 import ./themes { Index, Lineage, Theme }
@@ -38,41 +36,6 @@ pub fn lineage_of(all: [Theme], read_count: Int = Int.max_value()) -> Lineage {
   }
 
   lineage
-}
-
-const svg_start = `<svg xmlns="http://www.w3.org/2000/svg">`
-
-// Makes a picture that holds a label, such as its path on the server.
-pub fn picture(label: Str) -> Text { "{svg_start}{label}</svg>" }
-
-pub fn label_of(contents: Str) -> Text? {
-  Text(try (try contents.strip_prefix(svg_start)).strip_suffix("</svg>"))
-}
-
-pub fn hex(digits: Str) -> List<u8> {
-  codec.from_hex(digits.replace(" ", "")) else panic("they're hex digits")
-}
-
-pub fn utf16_le(text: Str) -> List<u8> {
-  text.to_utf16().flat_map(unit => concat([unit.le_bytes()]))
-}
-
-pub fn utf16_be(text: Str) -> List<u8> {
-  text.to_utf16().flat_map(unit => concat([unit.be_bytes()]))
-}
-
-// Makes a PNG of one pixel, with the label as its title.
-pub fn png(label: Str) -> List<u8> {
-  hex("89504e470d0a1a0a")
-    + png_chunk("IHDR", hex("00000001000000010800000000"))
-    + png_chunk("tEXt", concat(["Title", [0], label]))
-    + png_chunk("IDAT", hex("789c6360000000020001"))
-    + png_chunk("IEND", [])
-}
-
-fn png_chunk(kind: Str, contents: [u8]) -> List<u8> {
-  body = concat([kind, contents])
-  concat([u32(contents.size).be_bytes(), body, crc.crc32(0, body).be_bytes()])
 }
 
 // A small world for generated tests, in which names often meet and shorten to each other.

@@ -1,8 +1,8 @@
 import gzip
 import ./coverage { Application }
 import ./drawings { Drawing, Form }
-import ./helpers { hex }
 import ./resolve { Request }
+import ./samples { empty_svg, hex, namespace }
 import ./themes { Index }
 
 test "a picture is named by its contents, and a later run knows the name" {
@@ -14,7 +14,7 @@ test "a picture is named by its contents, and a later run knows the name" {
 
 test "any file that an index can name can be asked for and saved" (id: Id, file: FilePath) {
   expect web.object_path("/{id}/", file) is not none
-  expect download_one(file, svg).contents.keys() == [file_name(:svg, svg)]
+  expect download_one(file, empty_svg).contents.keys() == [file_name(:svg, empty_svg)]
 }
 
 // Downloads the one picture of a theme, which its index calls `file`.
@@ -31,37 +31,37 @@ fn download_one(file: FilePath, body: [u8]) -> Pictures {
   with Http = edit http { download(Server("https://themes.example", 1s), found) }
 }
 
-const svg = `<svg xmlns="http://www.w3.org/2000/svg"/>`
 const files: List<FilePath> = ["a.svg", "a.png", "a.svgz", "a.xpm", "a"]
 
-// A picture or its header, and the extension under which a browser shows it.
-const pictures: List<(List<u8>, Text)> = [
-  (concat([svg]), "svg"),
-  (concat(["\u{feff}<?xml version='1.0'?>\n<!-- Drawn by Zoë -->\n", svg]), "svg"),
-  (
-    concat([`<!DOCTYPE svg [<!ENTITY ns "http://www.w3.org/2000/svg">]><svg xmlns="&ns;"/>`]),
-    "svg",
-  ),
-  (concat([`<ns0:svg xmlns:ns0="http://www.w3.org/2000/svg"><html/></ns0:svg>`]), "svg"),
-  (hex("fffe") + svg.bytes.flat_map(byte => concat([[byte, 0]])), "svg"),  // in UTF-16
-  (helpers.png("a"), "png"),
-  (hex("ffd8 ffe000104a46494600010100000100010000 ffc0000b080001000101011100"), "jpg"),
-  (concat(["GIF87a", hex("01000100000000")]), "gif"),
-  (concat(["GIF89a", hex("01000100000000")]), "gif"),
-  (hex("524946461a000000574542505650384c 0d0000002f00000010"), "webp"),
-  (hex("000000106674797061766966 00000000"), "image"),                      // AVIF
-  (hex("424d1e000000000000001a000000 0c0000000100010001001800"), "image"),  // BMP
-  (hex("000001000100 10100000010020006804000016000000"), "image"),          // ICO
+const svgs: List<List<u8>> = [
+  concat([empty_svg]),
+  concat(["\u{feff}<?xml version='1.0'?>\n<!-- Drawn by Zoë -->\n", empty_svg]),
+  concat(["<!DOCTYPE svg [<!ENTITY ns \"{namespace}\">]><svg xmlns=\"&ns;\"/>"]),
+  concat(["<ns0:svg xmlns:ns0=\"{namespace}\"><html/></ns0:svg>"]),
+  samples.utf16_le("\u{feff}{empty_svg}"),
 ]
+
+const pictures: List<(Format, List<u8>)> =
+  svgs.map(file => (Format.svg, file)) + samples.shortest_bitmaps
+
+// The extension under which a browser shows a format. It checks the Format table's column.
+table expected_extension(format: Format) -> Str {
+  :svg   => "svg"
+  :png   => "png"
+  :jpeg  => "jpg"
+  :gif   => "gif"
+  :webp  => "webp"
+  :other => "image"
+}
 
 const other_bodies: List<List<u8>> = [
   [],
   concat(["Not found"]),
-  concat([`{"error": "`, svg, `"}`]),
+  concat([`{"error": "`, empty_svg, `"}`]),
   concat(["<Error><Code>NoSuchKey</Code></Error>"]),
-  concat(["<!DOCTYPE html><title>Sign in</title>", svg]),
-  concat(["<!-- front page -->\n<HTML><body>", svg]),
-  concat(["\u{feff}\n<?xml version='1.0'?>\n", svg]),
+  concat(["<!DOCTYPE html><title>Sign in</title>", empty_svg]),
+  concat(["<!-- front page -->\n<HTML><body>", empty_svg]),
+  concat(["\u{feff}\n<?xml version='1.0'?>\n", empty_svg]),
   concat([" /* XPM */"]),
   concat(["/* XPM"]),
   hex("1f8b0800000000000003"),      // just gzip's header
@@ -69,9 +69,9 @@ const other_bodies: List<List<u8>> = [
 ]
 
 test "a picture is saved so that a browser shows it, whatever the index calls it" {
-  (body, extension) = each(pictures)
+  (format, body) = each(pictures)
   saved = download_one(each(files), body)
-  name = "{hash_of(body)}.{extension}"
+  name = "{hash_of(body)}.{expected_extension(format)}"
   expect saved.problems.is_empty() and saved.file_names.values() == [name]
   expect saved.contents.get(name) == body and is_file_name(name)
 }
@@ -84,9 +84,9 @@ test "whatever else a browser wouldn't show is reported, and isn't saved" {
 }
 
 test "a gzipped SVG is saved as it would be unpacked, and any other gzipped picture is reported" {
-  (body, extension) = each(pictures)
+  (format, body) = each(pictures)
   saved = download_one(each(files), gzip.compress(body))
-  if extension == "svg" {
+  if format is :svg {
     expect saved.contents == download_one("a.svg", body).contents and saved.problems.is_empty()
   } else {
     expect saved.problems.size == 1 and saved.contents.is_empty()

@@ -17,6 +17,7 @@ import ./plans { Goal }
 import ./reading { files_in, more_item, page_section, section, tiles_in, words_in }
 import ./report
 import ./resolve { Request }
+import ./samples
 import ./survey { Survey }
 import ./worlds { World }
 
@@ -67,7 +68,7 @@ fn replies_of(world: World) -> Map<Text, web.SendResult> {
     for drawing in theme.index.icons.values().flat_map(drawn => drawn) {
       if world.spoiled.has(drawing.file) { continue }
       path = "{theme.id}/{drawing.file}"
-      replies["https://themes.example/{path}"] = web.reply(200, helpers.picture(path))
+      replies["https://themes.example/{path}"] = web.reply(200, samples.svg(path))
     }
   }
 
@@ -120,7 +121,7 @@ test "each request gets the model's answer, and the page shows that picture" (se
         expect tile.contains("<em>{model.status_of(outcome, answer.request.form).label}</em>")
         if outcome is :found(pick) {
           path = "{expected.known[pick.theme].id}/{pick.drawing.file}"
-          expect files_in(tile) == ["pictures/{pictures.file_name(:svg, helpers.picture(path))}"]
+          expect files_in(tile) == ["pictures/{pictures.file_name(:svg, samples.svg(path))}"]
         }
       }
     }

@@ -3,9 +3,9 @@ import gzip
 import server/scenarios {
   Behavior, CommandResult, Peers, read_file_bytes, run_command, set_peer_behavior,
 }
-import /src/helpers
 import /src/main { with_servers }
 import /src/reading { files_in, section }
+import /src/samples { empty_svg, namespace, start_tag }
 import ./saved { saved_files, saved_page, shown_files, shown_pictures, tile_of }
 import ./servers { Servers, first_pictures, serve_apps, serve_pictures, whole_report }
 
@@ -35,7 +35,7 @@ test "a web page that's sent in place of a picture is reported, and isn't saved"
 test "a gzipped SVG is shown and an XPM is marked, and neither makes the report incomplete" {
   with_servers(command => {
     serve_pictures(["a.svgz", "b.png", "c.svgz"])
-    Peers.binary_files["themes/art/a.svgz"] = gzip.compress(helpers.picture("a"))
+    Peers.binary_files["themes/art/a.svgz"] = gzip.compress(samples.svg("a"))
     Peers.files["themes/art/b.png"] = "/* XPM */\nstatic char *b[] = \{};\n"
     Peers.binary_files["themes/art/c.svgz"] = gzip.compress("<!doctype html><title>Sign in</title>")
 
@@ -64,22 +64,20 @@ fn run_with_picture(command: Str, file: [u8]) -> CommandResult {
   run_command(command)
 }
 
-const ns = `xmlns="http://www.w3.org/2000/svg"`
-
 test "a broken picture is named under Incomplete, and isn't saved" {
   with_servers(command => {
-    png = helpers.png("cut")
+    png = samples.png("cut")
     file = each<List<u8>>(
       png[..8],
       png[..png.size - 12],
       concat(["BMW-logo.svg"]),
-      concat(["<svg {ns}><rect wid"]),
-      gzip.compress("<svg {ns}><rect wid"),
-      concat(["<body>Sign in <svg {ns}/></body>"]),
-      concat(["<svg {ns}><g></svg>"]),
-      concat(["<svg {ns}><use xlink:href=\"#a\"/></svg>"]),
-      concat([`<svg xmlns:svg="http://www.w3.org/2000/svg"/>`]),
-      concat(["\n<?xml version=\"1.0\"?><svg {ns}/>"]),
+      concat(["{start_tag}<rect wid"]),
+      gzip.compress("{start_tag}<rect wid"),
+      concat(["<body>Sign in {empty_svg}</body>"]),
+      concat(["{start_tag}<g></svg>"]),
+      concat(["{start_tag}<use xlink:href=\"#a\"/></svg>"]),
+      concat(["<svg xmlns:svg=\"{namespace}\"/>"]),
+      concat(["\n<?xml version=\"1.0\"?>{empty_svg}"]),
     )
     run = run_with_picture(command, file)
     expect run.exit_code == 3 and run.stdout.starts_with("art completes 1 of 1 application.")
@@ -91,18 +89,16 @@ test "a broken picture is named under Incomplete, and isn't saved" {
 
 test "a sound SVG is saved and shown, whatever its comments say" {
   with_servers(command => {
-    declared = "\u{feff}<?xml version=\"1.0\"?><svg {ns}/>"
+    declared = "\u{feff}<?xml version=\"1.0\"?>{empty_svg}"
     file = each<List<u8>>(
-      concat(["<!-- Paste this into your <html> page --><svg {ns}/>"]),
-      concat(["<!-- Author: Jo <htmljo@example.org> --><svg {ns}/>"]),
-      concat(["<svg {ns}><style><![CDATA[ /* <g> */ ]]></style></svg><!-- end -->"]),
-      concat([
-        `<s:svg xmlns:s="http://www.w3.org/2000/svg"><s:g xml:space="preserve" id="a>b"/></s:svg>`,
-      ]),
-      concat([`<!DOCTYPE svg [<!ENTITY ns "http://www.w3.org/2000/svg">]><svg xmlns="&ns;"/>`]),
+      concat(["<!-- Paste this into your <html> page -->{empty_svg}"]),
+      concat(["<!-- Author: Jo <htmljo@example.org> -->{empty_svg}"]),
+      concat(["{start_tag}<style><![CDATA[ /* <g> */ ]]></style></svg><!-- end -->"]),
+      concat(["<s:svg xmlns:s=\"{namespace}\"><s:g xml:space=\"preserve\" id=\"a>b\"/></s:svg>"]),
+      concat(["<!DOCTYPE svg [<!ENTITY ns \"{namespace}\">]><svg xmlns=\"&ns;\"/>"]),
       concat([declared]),
-      helpers.utf16_le(declared),
-      helpers.utf16_be(declared),
+      samples.utf16_le(declared),
+      samples.utf16_be(declared),
     )
     run = run_with_picture(command, file)
     expect run.exit_code == 0 and not run.stdout.contains("Incomplete")
@@ -119,10 +115,10 @@ data Picture { contents: Contents, packing: Packing, extension: Extension }
 
 fn Picture.unpacked(self, label: Str) -> List<u8> {
   match @contents {
-    :svg => concat([helpers.picture(label)])
-    :png => helpers.png(label)
-    :xpm => concat(["/* XPM */\n", helpers.picture(label)])
-    :web_page => concat(["<html>", helpers.picture(label)])
+    :svg => concat([samples.svg(label)])
+    :png => samples.png(label)
+    :xpm => concat(["/* XPM */\n", samples.svg(label)])
+    :web_page => concat(["<html>", samples.svg(label)])
     :nothing => []
   }
 }

@@ -1,7 +1,7 @@
 // Reads back the preview that a scene's run saved in the folder "out".
 import server/scenarios { main_host, read_file }
-import /src/helpers
 import /src/reading { files_in, tiles_in }
+import /src/samples
 
 pub fn has_saved_page() -> Bool { read_file("out/index.html") is not none }
 
@@ -20,7 +20,7 @@ pub fn shown_files() -> List<Text> {
 
 // Returns each shown picture's path on the server.
 pub fn shown_pictures() -> List<Text> {
-  shown_files().map(file => helpers.label_of(read_file(file) else "") else "lost")
+  shown_files().map(file => samples.label_of(read_file(file) else "") else "lost")
 }
 
 // Returns every file in the folder of pictures.

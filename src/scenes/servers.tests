@@ -1,7 +1,7 @@
 // The two fake servers, and the files that scenes put on them.
 import json
 import server/scenarios { FakeResponse, PeerRequest, Peers }
-import /src/helpers
+import /src/samples
 
 // Each key is a server's name and then a path. A picture is labeled with its own path.
 pub shared type Servers {
@@ -20,7 +20,7 @@ pub Servers is Peers {
     if @files.get(path) is some(body) { return FakeResponse { body, headers, delay_ms } }
     if @binary_files.get(path) is some(bytes) { return FakeResponse { binary_body: bytes } }
     if not path.ends_with(".svg") { return FakeResponse { status: 404 } }
-    FakeResponse { body: helpers.picture(path), headers }
+    FakeResponse { body: samples.svg(path), headers }
   }
 }
 
