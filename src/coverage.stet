@@ -36,6 +36,14 @@ pub fn Coverage.count(self, status: Status) -> Int {
   @answers.count(answer => answer.status() == status)
 }
 
+// Whether a request depends on a theme that couldn't be read, so that more may be needed than
+// shows.
+pub fn Coverage.has_unknown(self) -> Bool {
+  claim result == any answer in @answers { answer.status() is :unknown }
+
+  @count(:unknown) > 0
+}
+
 pub fn Coverage.is_complete(self) -> Bool {
   claim result == every answer in @answers { answer.status() is :own }
 

@@ -68,7 +68,7 @@ pub fn make(goal: Goal, apps: [Coverage], unread: [Id], lineage: Lineage) -> Pla
   proof nothing_else_fits(candidates, needs, picked, forms, steps, short, goal, apps, lineage)
   proof needs_are_told(candidates, planned, steps, short, apps, lineage)
 
-  unsure = apps.filter(app => app.count(:unknown) > 0).map(app => app.id)
+  unsure = apps.filter(app => app.has_unknown()).map(app => app.id)
   Plan { max_icons: goal.max_icons, steps, short, unplannable: (unsure + unread).sorted() }
 }
 
@@ -157,7 +157,7 @@ fn candidates_in(apps: [Coverage], lineage: Lineage) -> List<Candidate> {
       }
     }
 
-    if app.is_complete() or app.count(:unknown) > 0 { continue }
+    if app.is_complete() or app.has_unknown() { continue }
     candidate = Candidate { id: app.id, needs: ranking.gaps(app, lineage) }
     prove describes(candidate, app, lineage)
     candidates.push(candidate)

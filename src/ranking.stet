@@ -31,7 +31,7 @@ pub fn rank(apps: [Coverage], lineage: Lineage) -> List<Suggestion> {
     needed = gaps(app, lineage)
 
     // An unknown answer may be hiding another gap.
-    is_one_short = needed.size == 1 and app.count(:unknown) == 0
+    is_one_short = needed.size == 1 and not app.has_unknown()
     for name, forms in needed {
       edit suggestion = by_name.get_or_insert(name, Suggestion { icon: Icon { name } })
       suggestion.icon.forms.extend(forms)
