@@ -34,6 +34,10 @@ pub data Extra { name: Name, forms: List<Form> }
 // An incomplete application that can be planned.
 data Candidate { id: Id, needs: Map<Name, List<Form>> }
 
+// Each planned icon's forms. They're sets, since a thousand applications may want the same icon,
+// and each form of a short one is looked up here.
+type Planned = Map<Name, Set<Form>>
+
 pub fn Plan.icon_count(self) -> Int { @steps.sum(step => step.icons.size) }
 
 // `unread` has the applications whose lists couldn't be read.
@@ -60,12 +64,12 @@ pub fn make(goal: Goal, apps: [Coverage], unread: [Id], lineage: Lineage) -> Pla
   first = goal.first.filter_map(id => candidates.find_where(each => each.id == id))
   needs = candidates.map(each => Set.of(each.needs.keys()))
   picked = picking.pick(needs, goal.max_icons, first)
-  forms = forms_to_draw(candidates, picked)
-  steps = picked.rounds.map(round => step_for(round, candidates, forms, lineage))
-  planned = planned_forms(steps)
+  planned = forms_to_draw(candidates, picked)
+  steps = picked.rounds.map(round => step_for(round, candidates, planned, lineage))
   short = shortfalls(candidates, picked, planned)
-  proof steps_are_sound(candidates, needs, picked, forms, steps, goal, apps, lineage)
-  proof nothing_else_fits(candidates, needs, picked, forms, steps, short, goal, apps, lineage)
+  proof steps_are_sound(candidates, needs, picked, planned, steps, goal, apps, lineage)
+  proof nothing_else_fits(candidates, needs, picked, planned, steps, short, goal, apps, lineage)
+  proof planned_is_drawn(candidates, needs, picked, planned, steps, goal, lineage)
   proof needs_are_told(candidates, planned, steps, short, apps, lineage)
 
   unsure = apps.filter(app => app.has_unknown()).map(app => app.id)
@@ -168,75 +172,54 @@ fn candidates_in(apps: [Coverage], lineage: Lineage) -> List<Candidate> {
 }
 
 // An icon is drawn once, so it gets the forms that later steps need as well.
-fn forms_to_draw(candidates: [Candidate], picked: Picker) -> Map<Name, List<Form>> {
+fn forms_to_draw(candidates: [Candidate], picked: Picker) -> Planned {
   require picked.lacking.size == candidates.size
 
   claim every at, candidate in candidates {
     if picked.lacking[at].is_empty() { is_within(candidate.needs, result) }
   }
 
-  claim are_from(result, candidates)
+  claim are_from(result, candidates, picked)
 
-  var forms = Map<Name, List<Form>>()
+  var planned: Planned = Map()
   for at, candidate in candidates {
-    if picked.lacking[at].is_empty() { add_forms(edit forms, candidate.needs) }
-  }
-
-  forms
-}
-
-fn add_forms(edit forms: Map<Name, List<Form>>, more: Map<Name, List<Form>>) {
-  claim every name: Name {
-    every form: Form {
-      has_form(forms, name, form) == (has_form(old forms, name, form) or has_form(more, name, form))
-    }
-  }
-
-  for name, needed in more {
-    invariant every each: Name {
-      every form: Form {
-        has_form(forms, each, form)
-          == (has_form(old forms, each, form)
-            or (has_form(more, each, form) and not _rest.has(each)))
-      }
-    }
-
-    forms.get_or_insert(name, []).extend(needed)
-  }
-}
-
-fn step_for(
-  round: Round,
-  candidates: [Candidate],
-  forms: Map<Name, List<Form>>,
-  lineage: Lineage,
-) -> Step {
-  claim is_step_for(result, round, candidates, forms, lineage)
-
-  Step {
-    completes: round.completed.map(at => candidates[at].id).sorted(),
-    icons: round.names.sorted().map(name => Icon(name, forms[name], lineage)),
-  }
-}
-
-fn planned_forms(steps: [Step]) -> Set<(Name, Form)> {
-  claim every pair in result { is_planned(pair.0, pair.1, steps) }
-
-  var planned = Set<(Name, Form)>()
-  for step in steps {
-    for icon in step.icons {
-      for form in icon.forms { planned.add((icon.name, form)) }
-    }
+    if picked.lacking[at].is_empty() { add_forms(edit planned, candidate.needs) }
   }
 
   planned
 }
 
-fn shortfalls(
-  candidates: [Candidate],
-  picked: Picker,
-  planned: Set<(Name, Form)>,
-) -> List<Shortfall> {
+fn add_forms(edit planned: Planned, needs: Map<Name, List<Form>>) {
+  claim every name: Name {
+    every form: Form {
+      is_planned(planned, name, form)
+        == (is_planned(old planned, name, form) or has_form(needs, name, form))
+    }
+  }
+
+  for name, needed in needs {
+    invariant every each: Name {
+      every form: Form {
+        is_planned(planned, each, form)
+          == (is_planned(old planned, each, form)
+            or (has_form(needs, each, form) and not _rest.has(each)))
+      }
+    }
+
+    planned.get_or_insert(name, Set()).extend(needed)
+  }
+}
+
+fn step_for(round: Round, candidates: [Candidate], planned: Planned, lineage: Lineage) -> Step {
+  claim is_step_for(result, round, candidates, planned, lineage)
+
+  Step {
+    completes: round.completed.map(at => candidates[at].id).sorted(),
+    icons: round.names.sorted().map(name => Icon(name, planned[name].keys(), lineage)),
+  }
+}
+
+fn shortfalls(candidates: [Candidate], picked: Picker, planned: Planned) -> List<Shortfall> {
   require picked.lacking.size == candidates.size
 
   claim every at, lacking in picked.lacking {
@@ -268,13 +251,14 @@ fn shortfalls(
   short
 }
 
-fn extras_of(candidate: Candidate, lacking: Set<Name>, planned: Set<(Name, Form)>) -> List<Extra> {
+fn extras_of(candidate: Candidate, lacking: Set<Name>, planned: Planned) -> List<Extra> {
   claim is_told(candidate, lacking, result, planned)
 
   var extras = List<Extra>()
   for name, needed in candidate.needs {
     if lacking.has(name) { continue }
-    forms = drawings.in_order(needed.filter(form => not planned.has((name, form))))
+    drawn = planned[name]
+    forms = drawings.in_order(needed.filter(form => not drawn.has(form)))
     if not forms.is_empty() { extras.push(Extra { name, forms }) }
   }
 

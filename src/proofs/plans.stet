@@ -48,19 +48,28 @@ spec fn has_form(forms: Map<Name, List<Form>>, name: Name, form: Form) -> Bool {
   forms.get(name) is some(listed) and listed.has(form)
 }
 
-spec fn is_within(part: Map<Name, List<Form>>, whole: Map<Name, List<Form>>) -> Bool {
+spec fn is_planned(planned: Planned, name: Name, form: Form) -> Bool {
+  planned.get(name) is some(listed) and listed.has(form)
+}
+
+spec fn is_within(needs: Map<Name, List<Form>>, planned: Planned) -> Bool {
   every name: Name {
     every form: Form {
-      if has_form(part, name, form) { has_form(whole, name, form) }
+      if has_form(needs, name, form) { is_planned(planned, name, form) }
     }
   }
 }
 
-spec fn are_from(forms: Map<Name, List<Form>>, candidates: [Candidate]) -> Bool {
+// Whether each planned form is needed by a candidate that the plan completes.
+spec fn are_from(planned: Planned, candidates: [Candidate], picked: Picker) -> Bool {
   every name: Name {
     every form: Form {
-      if has_form(forms, name, form) {
-        any each in candidates { has_form(each.needs, name, form) }
+      if is_planned(planned, name, form) {
+        any at, each in candidates {
+          at < picked.lacking.size
+            and picked.lacking[at].is_empty()
+            and has_form(each.needs, name, form)
+        }
       }
     }
   }
@@ -78,9 +87,9 @@ spec fn describes(candidate: Candidate, app: Coverage, lineage: Lineage) -> Bool
     }
 }
 
-spec fn is_icon_for(icon: Icon, forms: Map<Name, List<Form>>, lineage: Lineage) -> Bool {
+spec fn is_icon_for(icon: Icon, planned: Planned, lineage: Lineage) -> Bool {
   ranking.is_warned_rightly(icon, lineage)
-    and every form: Form { icon.forms.has(form) == has_form(forms, icon.name, form) }
+    and every form: Form { icon.forms.has(form) == is_planned(planned, icon.name, form) }
 }
 
 // Whether the step has the round's icons, each with its forms, and the round's applications.
@@ -88,12 +97,12 @@ spec fn is_step_for(
   step: Step,
   round: Round,
   candidates: [Candidate],
-  forms: Map<Name, List<Form>>,
+  planned: Planned,
   lineage: Lineage,
 ) -> Bool {
   step.icons.size == round.names.size
     and every icon in step.icons {
-      round.names.has(icon.name) and is_icon_for(icon, forms, lineage)
+      round.names.has(icon.name) and is_icon_for(icon, planned, lineage)
     }
     and every name in round.names {
       any icon in step.icons { icon.name == name }
@@ -112,12 +121,12 @@ spec fn are_steps_for(
   picked: Picker,
   candidates: [Candidate],
   needs: [Set<Name>],
-  forms: Map<Name, List<Form>>,
+  planned: Planned,
   lineage: Lineage,
 ) -> Bool {
   steps.size == picked.rounds.size
     and every at, step in steps {
-      is_step_for(step, picked.rounds[at], candidates, forms, lineage)
+      is_step_for(step, picked.rounds[at], candidates, planned, lineage)
     }
     and needs.size == candidates.size
     and every at, each in candidates {
@@ -130,29 +139,29 @@ proof fn steps_are_sound(
   candidates: [Candidate],
   needs: [Set<Name>],
   picked: Picker,
-  forms: Map<Name, List<Form>>,
+  planned: Planned,
   steps: [Step],
   goal: Goal,
   apps: [Coverage],
   lineage: Lineage,
 ) {
   require picked.is_true_to(needs, goal.max_icons)
-  require are_steps_for(steps, picked, candidates, needs, forms, lineage)
+  require are_steps_for(steps, picked, candidates, needs, planned, lineage)
   require every each in candidates {
     any app in apps { describes(each, app, lineage) }
   }
 
   require every at, candidate in candidates {
-    if picked.lacking[at].is_empty() { is_within(candidate.needs, forms) }
+    if picked.lacking[at].is_empty() { is_within(candidate.needs, planned) }
   }
 
-  require are_from(forms, candidates)
+  require are_from(planned, candidates, picked)
 
   claim is_sound(steps, apps, lineage)
 
   prove every name: Name {
     every form: Form {
-      if has_form(forms, name, form) { ranking.is_wanted(name, form, lineage) }
+      if is_planned(planned, name, form) { ranking.is_wanted(name, form, lineage) }
     }
   }
 
@@ -161,7 +170,7 @@ proof fn steps_are_sound(
   }
 
   prove every step in steps {
-    every icon in step.icons { is_icon_for(icon, forms, lineage) }
+    every icon in step.icons { is_icon_for(icon, planned, lineage) }
   }
 
   prove every at, round in picked.rounds {
@@ -171,16 +180,16 @@ proof fn steps_are_sound(
     prove every name: Name { not picked.lacking[done].has(name) }
     prove picked.lacking[done].is_empty()
     prove every name in needs[done] { has_icon(steps, at + 1, name) } by {
-      picked_is_drawn(name, at + 1, steps, picked, candidates, needs, forms, lineage)
+      picked_is_drawn(name, at + 1, steps, picked, candidates, needs, planned, lineage)
     }
 
-    gaps_are_covered(candidates[done], apps, forms, steps, at + 1, lineage)
+    gaps_are_covered(candidates[done], apps, planned, steps, at + 1, lineage)
   }
 
   prove every at, step in steps {
     every id in step.completes { is_done(id, apps, steps, at + 1, lineage) }
   } by {
-    prove is_step_for(step, picked.rounds[at], candidates, forms, lineage)
+    prove is_step_for(step, picked.rounds[at], candidates, planned, lineage)
   }
 }
 
@@ -197,10 +206,10 @@ proof fn picked_is_drawn(
   picked: Picker,
   candidates: [Candidate],
   needs: [Set<Name>],
-  forms: Map<Name, List<Form>>,
+  planned: Planned,
   lineage: Lineage,
 ) {
-  require are_steps_for(steps, picked, candidates, needs, forms, lineage)
+  require are_steps_for(steps, picked, candidates, needs, planned, lineage)
   require picking.is_picked(picked.rounds, count, name)
 
   claim has_icon(steps, count, name)
@@ -209,15 +218,15 @@ proof fn picked_is_drawn(
 proof fn gaps_are_covered(
   candidate: Candidate,
   apps: [Coverage],
-  forms: Map<Name, List<Form>>,
+  planned: Planned,
   steps: [Step],
   count: Int,
   lineage: Lineage,
 ) {
   require any app in apps { describes(candidate, app, lineage) }
-  require is_within(candidate.needs, forms)
+  require is_within(candidate.needs, planned)
   require every step in steps {
-    every icon in step.icons { is_icon_for(icon, forms, lineage) }
+    every icon in step.icons { is_icon_for(icon, planned, lineage) }
   }
 
   require every name, _ in candidate.needs { has_icon(steps, count, name) }
@@ -236,7 +245,7 @@ proof fn nothing_else_fits(
   candidates: [Candidate],
   needs: [Set<Name>],
   picked: Picker,
-  forms: Map<Name, List<Form>>,
+  planned: Planned,
   steps: [Step],
   short: [Shortfall],
   goal: Goal,
@@ -245,7 +254,7 @@ proof fn nothing_else_fits(
 ) {
   require picked.is_true_to(needs, goal.max_icons)
   require every names in picked.lacking { names.is_empty() or names.size > picked.room }
-  require are_steps_for(steps, picked, candidates, needs, forms, lineage)
+  require are_steps_for(steps, picked, candidates, needs, planned, lineage)
   require every app in apps {
     if can_be_planned(app) {
       any each in candidates { describes(each, app, lineage) }
@@ -290,9 +299,48 @@ proof fn nothing_else_fits(
   }
 }
 
-spec fn is_planned(name: Name, form: Form, steps: [Step]) -> Bool {
-  any step in steps {
-    any icon in step.icons { icon.name == name and icon.forms.has(form) }
+// Whether each planned form is on its icon's line in a step.
+spec fn is_in_steps(planned: Planned, steps: [Step]) -> Bool {
+  every name: Name {
+    every form: Form {
+      if is_planned(planned, name, form) {
+        any step in steps {
+          any icon in step.icons { icon.name == name and icon.forms.has(form) }
+        }
+      }
+    }
+  }
+}
+
+// A planned form comes from a candidate that lacks nothing, so a round has picked its icon.
+proof fn planned_is_drawn(
+  candidates: [Candidate],
+  needs: [Set<Name>],
+  picked: Picker,
+  planned: Planned,
+  steps: [Step],
+  goal: Goal,
+  lineage: Lineage,
+) {
+  require picked.is_true_to(needs, goal.max_icons)
+  require are_steps_for(steps, picked, candidates, needs, planned, lineage)
+  require are_from(planned, candidates, picked)
+
+  claim is_in_steps(planned, steps)
+
+  prove every step in steps {
+    every icon in step.icons { is_icon_for(icon, planned, lineage) }
+  }
+
+  prove every name: Name {
+    every form: Form {
+      if is_planned(planned, name, form) { has_icon(steps, steps.size, name) }
+    }
+  } by {
+    if is_planned(planned, name, form) {
+      prove picking.is_picked(picked.rounds, picked.rounds.size, name)
+      picked_is_drawn(name, steps.size, steps, picked, candidates, needs, planned, lineage)
+    }
   }
 }
 
@@ -301,12 +349,12 @@ spec fn is_told(
   candidate: Candidate,
   lacking: Set<Name>,
   extras: [Extra],
-  planned: Set<(Name, Form)>,
+  planned: Planned,
 ) -> Bool {
   every name, forms in candidate.needs {
     every form in forms {
       lacking.has(name)
-        or planned.has((name, form))
+        or is_planned(planned, name, form)
         or any extra in extras { extra.name == name and extra.forms.has(form) }
     }
   }
@@ -315,7 +363,7 @@ spec fn is_told(
 // A candidate's needs are its application's gaps, so what's told of them is told of those.
 proof fn needs_are_told(
   candidates: [Candidate],
-  planned: Set<(Name, Form)>,
+  planned: Planned,
   steps: [Step],
   short: [Shortfall],
   apps: [Coverage],
@@ -325,7 +373,7 @@ proof fn needs_are_told(
     any app in apps { describes(each, app, lineage) }
   }
 
-  require every pair in planned { is_planned(pair.0, pair.1, steps) }
+  require is_in_steps(planned, steps)
   require every each in short {
     any candidate in candidates {
       candidate.id == each.id and is_told(candidate, each.lacking, each.extras, planned)
