@@ -157,28 +157,7 @@ test "the headline writes both of its counts with commas" {
   expect done.text.lines()[0] == headline and done.html.contains("<p>{headline}</p>")
 }
 
-// An entry of the drawing list, as read back from the report. `others` are only helped.
-data Entry {
-  name: Name,
-  completes: List<Text>,
-  others: List<Text>,
-  drawings: List<Drawing>,
-  warning: Text?,
-}
-
-fn Run.drawing_list(self) -> List<Entry> {
-  section(@text, "Drawing list").lines().chunks(2).map(lines => {
-    heading = lines[0].cut(' ').1 else panic("an entry has a number")
-    (forms, warning) = lines[1].cut_text(" (")
-    Entry {
-      name: Name(heading.cut(':').0),
-      completes: listed_after("completes ", heading),
-      others: listed_after("helps ", heading),
-      drawings: listed_after("draw at ", forms).map(form => drawing_for(form)),
-      warning: warning.map(rest => Text(rest.trim_suffix(")"))),
-    }
-  })
-}
+// ## The drawing list
 
 fn listed_after(label: Str, line: Str) -> List<Text> {
   rest = line.cut_text(label).1 else return []
@@ -197,13 +176,46 @@ fn drawing_for(form: Str) -> Drawing {
   }
 }
 
-fn with_drawn(world: World, entries: [Entry]) -> World {
+// An icon as the drawing list or a plan describes it, with a drawing for each of its forms.
+data Icon { name: Name, drawings: List<Drawing>, warning: Text? }
+
+// The words are such as "draw at 16 light, 32 light (light only: in dark it's an alias of a)".
+fn read_icon(name: Str, words: Str) -> Icon {
+  (forms, warning) = words.cut_text(" (")
+  Icon {
+    name: Name(name),
+    drawings: listed_after("draw at ", forms).map(form => drawing_for(form)),
+    warning: warning.map(rest => Text(rest.trim_suffix(")"))),
+  }
+}
+
+fn Icon.with_no_variant(self) -> Icon {
+  Icon { ..self, drawings: @drawings.map(drawing => Drawing { ..drawing, variant: none }) }
+}
+
+fn with_drawn(world: World, icons: [Icon]) -> World {
   var next = copy world
-  for entry in entries {
-    next.themes[0].index.icons.get_or_insert(entry.name, []).extend(entry.drawings)
+  for icon in icons {
+    next.themes[0].index.icons.get_or_insert(icon.name, []).extend(icon.drawings)
   }
 
   next
+}
+
+// An entry of the drawing list. `others` are only helped.
+data Listed { icon: Icon, completes: List<Text>, others: List<Text> }
+
+fn Listed.names(self, app: Str) -> Bool { (@completes + @others).any(id => id == app) }
+
+fn Run.drawing_list(self) -> List<Listed> {
+  section(@text, "Drawing list").lines().chunks(2).map(lines => {
+    heading = lines[0].cut(' ').1 else panic("an entry has a number")
+    Listed {
+      icon: read_icon(heading.cut(':').0, lines[1]),
+      completes: listed_after("completes ", heading),
+      others: listed_after("helps ", heading),
+    }
+  })
 }
 
 fn Run.apps_where(self, is_wanted: fn(Coverage) -> Bool) -> Set<Text> {
@@ -217,11 +229,11 @@ test "after I draw what the report says, the next run completes what it promised
     unsure = first.apps_where(app => app.count(:unknown) > 0)
     for entry in first.drawing_list() {
       // An application with an unknown icon gets no promise, so it may end up either way.
-      now_complete = run(with_drawn(world, [entry])).apps_where(app => app.is_complete())
+      now_complete = run(with_drawn(world, [entry.icon])).apps_where(app => app.is_complete())
       expect now_complete.difference(unsure) == complete.union(Set.of(entry.completes))
     }
 
-    last = run(with_drawn(world, first.drawing_list()))
+    last = run(with_drawn(world, first.drawing_list().map(entry => entry.icon)))
     expect last.apps_where(app => not app.is_complete()).difference(unsure).is_empty()
   })
 }
@@ -250,9 +262,8 @@ test "unless the list warns me, drawings with no variant keep its promise too" (
   var rng = random.new(seed)
   for _ in 0..5 {
     world = demanding_world(edit rng)
-    for entry in run(world).drawing_list().filter(each => each.warning is none) {
-      drawings = entry.drawings.map(drawing => Drawing { ..drawing, variant: none })
-      next = run(with_drawn(world, [Entry { ..entry, drawings }]))
+    for entry in run(world).drawing_list().filter(each => each.icon.warning is none) {
+      next = run(with_drawn(world, [entry.icon.with_no_variant()]))
       expect next.apps_where(app => app.is_complete()).has_all(Set.of(entry.completes))
     }
   }
@@ -263,9 +274,9 @@ test "a line has a warning just when its name is an alias in the variant that it
 ) {
   for_some_worlds(seed, (world, edit _rng) => {
     known = model.search(world).known
-    for entry in run(world).drawing_list() {
-      listed = entry.drawings.filter_map(drawing => drawing.variant)
-      expect entry.warning == model.warning_for(known, entry.name, listed)
+    for icon in run(world).drawing_list().map(entry => entry.icon) {
+      listed = icon.drawings.filter_map(drawing => drawing.variant)
+      expect icon.warning == model.warning_for(known, icon.name, listed)
     }
   })
 }
@@ -273,7 +284,8 @@ test "a line has a warning just when its name is an alias in the variant that it
 test "the drawing list is ranked, and the page has the same one" (seed: u32) {
   for_some_worlds(seed, (world, edit _rng) => {
     done = run(world)
-    keys = done.drawing_list().map(each => (-each.completes.size, -each.others.size, each.name))
+    keys =
+      done.drawing_list().map(each => (-each.completes.size, -each.others.size, each.icon.name))
     expect keys.is_sorted()
 
     items = section(done.text, "Drawing list").lines().chunks(2).map(lines => {
@@ -307,49 +319,39 @@ test "the report and the page have the model's plan, in any order of the files' 
   })
 }
 
-// A step of the plan, as read back from the report.
-data Step { completes: List<Text>, icons: List<Entry> = [] }
+// A line of the plan, with the icons under it.
+data PlanEntry { line: Text, icons: List<Icon> = [] }
 
-// Returns each of the plan's lines, with the icons under it.
-fn Run.plan_entries(self) -> List<(Text, List<Entry>)> {
-  var entries = List<(Text, List<Entry>)>()
+fn PlanEntry.completes(self) -> List<Text> { listed_after("completes ", @line) }
+
+fn Run.plan_entries(self) -> List<PlanEntry> {
+  var entries = List<PlanEntry>()
   for line in section(@text, "Plan").lines() {
-    (name, some(rest)) = line.trim().cut(':') else {
-      entries.push((line, []))
-      continue
+    if line.strip_prefix("  ")?.cut_text(": ") is some((name, some(words))) {
+      entries[entries.size - 1].icons.push(read_icon(name, words))
+    } else {
+      entries.push(PlanEntry { line })
     }
-
-    (forms, warning) = rest.cut_text(" (")
-    entries[entries.size - 1].1.push(Entry {
-      name: Name(name),
-      completes: [],
-      others: [],
-      drawings: listed_after("draw at ", forms).map(form => drawing_for(form)),
-      warning: warning.map(words => Text(words)),
-    })
   }
 
   entries
 }
 
-fn Run.steps(self) -> List<Step> {
-  @plan_entries()
-    .filter(entry => entry.0.starts_with("Step "))
-    .map(((line, icons)) => Step { completes: listed_after("completes ", line), icons })
+fn Run.steps(self) -> List<PlanEntry> {
+  @plan_entries().filter(entry => entry.line.starts_with("Step "))
 }
 
 test "after any step of a plan, what it has named is complete, and so is all that was" (seed: u32) {
   for_some_plans(seed, (world, goal, edit rng) => {
     first = run(world, goal)
-    var promised = first.apps_where(app => app.is_complete()), drawn = List<Entry>()
+    var promised = first.apps_where(app => app.is_complete()), drawn = List<Icon>()
     for step in first.steps() {
       for icon in step.icons {
         is_for_both = icon.warning is none and rng.chance(0.5)
-        for_both = icon.drawings.map(drawing => Drawing { ..drawing, variant: none })
-        drawn.push(if is_for_both { Entry { ..icon, drawings: for_both } } else { icon })
+        drawn.push(if is_for_both { icon.with_no_variant() } else { icon })
       }
 
-      promised.extend(step.completes)
+      promised.extend(step.completes())
       expect run(with_drawn(world, drawn)).apps_where(app => app.is_complete()).has_all(promised)
     }
   })
@@ -361,10 +363,10 @@ test "a plan keeps to its limit, and by the drawing list, nothing else would fit
     planned = done.steps().flat_map(step => step.icons).map(icon => icon.name)
     expect planned.size <= goal.max_icons and Set.of(planned).size == planned.size
 
-    completed = done.steps().flat_map(step => step.completes)
-    left = done.drawing_list().filter(entry => not planned.has(entry.name))
+    completed = done.steps().flat_map(step => step.completes())
+    left = done.drawing_list().filter(entry => not planned.has(entry.icon.name))
     for app in done.apps_where(each => not each.is_complete() and each.count(:unknown) == 0) {
-      lacking = left.count(entry => entry.completes.has(app) or entry.others.has(app))
+      lacking = left.count(entry => entry.names(app))
       expect completed.has(app) or planned.size + lacking > goal.max_icons
     }
   })
@@ -376,13 +378,14 @@ test "the steps, a short application's own lines and the icons that it counts co
   for_some_plans(seed, (world, goal, edit _rng) => {
     done = run(world, goal)
     planned = done.steps().flat_map(step => step.icons)
-    left = done.drawing_list().filter(entry => not planned.any(icon => icon.name == entry.name))
-    for (line, own) in done.plan_entries() {
-      (app, some(rest)) = line.cut_text(" needs ") else continue
-      counted = left.filter(entry => (entry.completes + entry.others).any(id => id == app))
+    left =
+      done.drawing_list().filter(entry => not planned.any(icon => icon.name == entry.icon.name))
+    for short in done.plan_entries() {
+      (app, some(rest)) = short.line.cut_text(" needs ") else continue
+      counted = left.filter(entry => entry.names(app)).map(entry => entry.icon)
       expect rest.starts_with("{counted.size} more icon")
 
-      next = run(with_drawn(world, planned + own + counted))
+      next = run(with_drawn(world, planned + short.icons + counted))
       expect next.apps_where(each => each.is_complete()).has(app)
     }
   })
