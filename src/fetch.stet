@@ -28,17 +28,16 @@ pub fn Server.bytes(self, path: Url) -> Fetched<List<u8>> {
   claim if result is :got(_) { last web.Client.send returned sent and has_file(sent) }
   claim last web.Client.send returned sent and (result is not :unanswered(_)) == is_answer(sent)
 
-  match take @api.send(path, web.Request { max_redirects, decompress: true }) {
+  sent = @api.send(path, web.Request { max_redirects, decompress: true })
+  match sent {
     :response(response) => match response.status {
-      200 => :got(take response.body)
+      200 => :got(response.body)
       404 | 410 => :absent
       status => without_file(status, "the server responded with status {status}")
     }
     :too_large(status, _) => without_file(status, "it's too large")
-    other => match other {
-      :truncated(status, :bad_gzip) => without_file(status, other.describe())
-      else => :unanswered(other.describe())
-    }
+    :truncated(status, :bad_gzip) => without_file(status, sent.describe())
+    else => :unanswered(sent.describe())
   }
 }
 

@@ -151,13 +151,7 @@ pub fn Lineage.skip_absent(edit self) {
   id = visit_next(edit @waiting, edit @visited)
   proof visited_can_go(old @waiting, @waiting, @themes, old @visited, @visited)
   @absent.push(id)
-
-  // Dropping visited themes from the stack doesn't change which is next, here as in `add`.
-  spec stacked = @waiting
   drop_visited(edit @waiting, @visited)
-
-  // This keeps the search short.
-  proof visited_can_go(stacked, @waiting, @themes, @visited, @visited)
 }
 
 fn visit_next(edit waiting: List<Id>, edit visited: Set<Id>) -> Id {
