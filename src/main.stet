@@ -21,7 +21,7 @@ import ./survey { CannotStart, NotListed }
 // Every change to a file goes through `preview.save`, so its claims cover the whole program.
 claim never uses files except [preview.save]
 
-const program = "icon-coverage"
+const program: Literal = "icon-coverage"  // A message would put a Str in quotes.
 
 // Shows where an icon theme borrows icons, and which drawings would help most.
 data Options {
@@ -48,6 +48,16 @@ Options is cli.Cli {
 }
 
 fn Options.goal(self) -> Goal? { Goal { max_icons: try @plan, first: @first } }
+
+// Returns `--plan` or `--top` if it was given more than once. The other options may be repeated,
+// and `cli.read` can't refuse repeats of just these two, so this looks at the raw arguments.
+fn repeated_option() -> Str? {
+  for option in ["--plan", "--top"] {
+    if Env.args().count(arg => arg.cut('=').0 == option) > 1 { return option }
+  }
+
+  none
+}
 
 const exit_failed: u8 = 1
 const exit_bad_command: u8 = 2
@@ -87,17 +97,13 @@ fn run(options: Options, app_server: Server, theme_server: Server) -> u8 {
 }
 
 fn complain(exit_code: u8, message: Str) -> u8 {
-  io.report(exit_code, "icon-coverage: {system.unquoted_line(message)}")
+  io.report(exit_code, "{program}: {system.unquoted_line(message)}")
 }
 
 fn main() -> u8 {
   options = cli.read<Options>(program) catch e { return cli.report(e) }
-
-  // The cli module can only refuse a repeat of every option, and the others may be given again.
-  for option in ["--plan", "--top"] {
-    if Env.args().count(arg => arg.cut('=').0 == option) > 1 {
-      return cli.report(cli.invalid(program, "{option} was given twice"))
-    }
+  if repeated_option() is some(option) {
+    return cli.report(cli.invalid(program, "{option} was given twice"))
   }
 
   app_server = connect(settings.parse_url(options.apps.setting()), options.timeout)

@@ -289,7 +289,7 @@ pub fn loops_in(all: [Theme]) -> List<List<Name>> {
 
 // ## The top of the report
 
-// Whether `--top` has to leave this entry alone, by the ticket or by rules 3 and 7.
+// Whether `--top` has to leave this entry alone, by the list in README.md of what always stays.
 fn always_stays(title: Str, at: Int, entry: Str) -> Bool {
   match title {
     "Applications" => at == 0
