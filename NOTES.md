@@ -15,12 +15,12 @@
    warning, that's so for drawings with no variant too.
 9. A plan never has more than N icons, and no application that's still short would fit in what's
    left of N.
-10. With `--top`, each entry that I see is exactly as it is without it, and the entries shown and the
-    "more" add up to the whole section.
+10. With `--top`, each entry that I see is exactly as it is without it, and the entries shown and
+    the "more" add up to the whole section.
 11. `--top` changes neither what's fetched, nor which icons are planned, nor the exit code.
 12. `--top` hides no alias loop, and no picture that couldn't be read.
-13. All that a short application needs is in the plan's steps, under its own line, or among the icons
-    that its line counts.
+13. All that a short application needs is in the plan's steps, under its own line, or among the
+    icons that its line counts.
 
 ## Other rules
 These are the ones that neither SPEC.md nor README.md gives.
@@ -77,10 +77,11 @@ These are the ones that neither SPEC.md nor README.md gives.
 - A picture that can't be read or isn't sound doesn't change what's selected.
 - An SVG isn't sound if it has text or another element outside its root, if a tag can't be read, or
   if it's in UTF-32, since browsers show none of those. Its DOCTYPE can give its namespace, by an
-  entity or an attribute's default. A prefix with such a default counts as declared in every element.
+  entity or an attribute's default. A prefix with such a default counts as declared in every
+  element.
 - A gzipped file is sound only if it's undamaged and holds a sound SVG.
-- A PNG needs its header and some pixel data, and may have other bytes after its end marker. A JPEG's
-  header ends with the segment that gives its size, and a GIF's is its first 13 bytes.
+- A PNG needs its header and some pixel data, and may have other bytes after its end marker. A
+  JPEG's header ends with the segment that gives its size, and a GIF's is its first 13 bytes.
 - An XPM is a file that begins with `/* XPM */`. A file with no zero byte is text, so it can only be
   an SVG or an XPM.
 

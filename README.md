@@ -1,32 +1,82 @@
 # Icon Theme Coverage
 
-Shows a theme's artist where applications would get borrowed, generic or missing icons, and which
-drawings would help most. It fetches applications' icon lists from one server, and theme indexes
-from another.
+This command is for the artist of a desktop icon theme. When a theme lacks an icon that an
+application asks for, the desktop shows another theme's drawing, a more generic one or nothing. The
+command finds where that would happen, and tells you which icons to draw first. It fetches the
+applications' icon lists from one web server, and the themes from another.
 
-## Running it
-`stet build` writes the program to tmp/main. To try it, serve the demo:
+## Trying it on the demo
+You need Stet to build the program, and Python to serve the demo's files. In this folder, run:
 
+    stet build
     python3 -m http.server 8000 --bind 127.0.0.1 --directory demo
 
-And in another terminal:
+Leave that server running. In another terminal, in the same folder, check the theme sunrise:
 
     tmp/main sunrise --apps http://127.0.0.1:8000/apps --themes http://127.0.0.1:8000/themes --out tmp/preview
 
-It prints a table of the applications, any alias loops, and the drawing list, which begins:
+It prints this report:
 
-    1. document-save: completes editor, viewer; helps mail
-         draw at 24@2x dark, 32 light
+    sunrise completes 1 of 4 applications.
+    Themes searched: sunrise, classic
 
-The folder gets that report as drawing-list.txt, and an index.html that shows each application's
-icons at their sizes, on light or dark. It has to be new, empty or an earlier preview. Your own files
-in a preview are left alone, but its page and its drawing list are replaced each time, so edits to
-those two are lost, with no warning.
+    Applications:
+              own  wrong size  generic  borrowed  missing  unknown
+      editor    1           0        0         1        0        0
+      files     2           0        0         0        0        0
+      mail      0           0        1         1        1        0
+      viewer    0           0        0         1        0        0
 
-`--timeout 30s` changes how long each try at a file may take, from 10 s. The exit code is 0 for a
-whole report, 1 for none, 2 for a bad command line, and 3 for a report that names files which
-couldn't be read. An alias loop, an XPM or a parent that doesn't exist still leaves a report whole.
-The report names such a parent.
+    Alias loops:
+      go-back -> go-previous -> go-back
+
+    Drawing list:
+      1. document-save: completes editor, viewer; helps mail
+           draw at 24@2x dark, 32 light
+      2. folder-inbox: helps mail
+           draw at 32 light
+      3. go-back: helps mail
+           draw at 32 light (light only: in dark it's an alias of go-previous)
+
+An application makes *requests*. Each is for one icon, at one size and scale, on a light or a dark
+desktop, which is its *variant*. So "24@2x dark" is size 24, at a scale of 2, for a dark desktop.
+The table counts each application's requests by what they get:
+
+| Column | What the request gets |
+|-|-|
+| *own* | It gets your theme's own drawing, made for that size, scale and variant. |
+| *wrong size* | It gets your drawing of that icon, but resized. |
+| *generic* | It gets your drawing for a shorter name, such as folder in place of folder-inbox. |
+| *borrowed* | It gets a drawing from a *parent*, which is a theme that yours falls back on. Here that's classic. |
+| *missing* | It gets nothing. |
+| *unknown* | The answer depends on a theme that couldn't be read. |
+
+An application is *complete* when all of its requests are *own*. In the demo, only files is.
+
+The drawing list says what to draw. Drawing document-save in those two forms would complete editor
+and viewer. It would only help mail, which needs two other icons as well. The list is ranked by how
+many applications an icon completes, then by how many it helps, and then by name.
+
+An *alias* is a name that stands for another icon. The report lists any aliases that lead round in a
+loop, as go-back and go-previous do.
+
+## Running it on your own theme
+Give your theme's name in place of sunrise, and your servers' addresses as `--apps` and `--themes`.
+
+The `--out` folder is the *preview*. It gets the report as drawing-list.txt, and a page, index.html,
+that has a tile for each request, with its icon at that size on light or dark. The folder has to be
+new, empty or an earlier preview. Your own files in a preview are left alone. Its page and its
+drawing list are replaced each time, so edits to those two are lost, with no warning.
+
+Each try at fetching a file may take 10 seconds. To change that, add an option such as
+`--timeout 30s`.
+
+| Exit code | Meaning |
+|-|-|
+| 0 | The report is whole. It may still have an alias loop or an XPM, or name a parent that doesn't exist. |
+| 1 | There's no report. |
+| 2 | The command line is wrong. |
+| 3 | The report has a section called Incomplete, which names files that couldn't be read. |
 
 ## What the servers hold
 Both hold plain files, so any static web server will do.
@@ -43,9 +93,10 @@ A DRAWING is `{"file": "24/folder.svg", "size": 24, "scale": 2, "variant": "dark
 out. With no `variant`, a request is for light, and a drawing suits both. `parents` and `aliases`
 are optional.
 
-An error in an index names the icon or alias that it's in. A syntax error that falls between two
-icons may name neither.
+An error in a theme's index names the icon or alias that it's in. A syntax error that falls between
+two icons may name neither.
 
+### Pictures
 A picture's contents decide its format, whatever its name. A gzipped SVG is unpacked, up to 16 MiB.
 An XPM isn't converted or saved, and its tile says "XPM, not shown". Any other picture is saved only
 if it's sound, whether or not the server gives its length, and is otherwise named under Incomplete:
@@ -61,30 +112,26 @@ spoiled pixels, a JPEG that's cut short after its header, and bad markup inside 
 Files that an SVG refers to are neither fetched nor checked.
 
 ## How a name is resolved
-1. Themes are searched in order: the artist's, then each parent followed by its own ancestors. A
-   parent is fetched only if some request is still open.
+1. Themes are searched in order: yours, then each parent followed by its own ancestors. A parent is
+   fetched only if some request has no answer yet.
 2. The first theme with a drawing that suits the variant, or else with an alias, decides. An alias's
-   target is looked up in the same way, from the artist's theme.
+   target is looked up in the same way, from your theme.
 3. If the aliases loop or lead nowhere, the nearest drawing of any name along the way is used.
 4. If there's none, the name loses its last word (folder-inbox becomes folder) and is tried again.
-   So a parent's specific icon beats the artist's generic one.
+   So a parent's specific icon beats your generic one.
 5. Of that theme's drawings, one for the size and scale wins, or else the nearest in pixels. A tie
    goes to the larger, then to one made for the variant, then to one that isn't scalable.
 
-A request ends up *own*, *wrong size* (the artist's, but resized), *generic* (the artist's, for a
-shortened name), *borrowed* (a parent's), *missing*, or *unknown* (it depends on a theme that
-couldn't be read). An application is complete when all of its requests are *own*. The drawing list
-is ranked by how many applications an icon completes, then by how many it helps, then by name.
-
-If the list has an icon in just one variant, and its name is an alias in the other, a drawing with no
-variant would override that alias. So its line ends with a warning, in the report and on the page:
+If the drawing list has an icon in just one variant, and its name is an alias in the other, a
+drawing with no variant would override that alias. So its line ends with a warning, in the report
+and on the page:
 
     draw at 32 light (light only: in dark it's an alias of folder)
 
 ## Planning for only so many icons
 `--plan N` adds a plan of at most N icons to the report and the page, just before the drawing list.
-It fetches nothing more, and changes neither the rest of the report nor the exit code. An icon counts
-once, however many sizes it needs. For the demo, `--plan 2` gives:
+It fetches nothing more, and changes neither the rest of the report nor the exit code. An icon
+counts once, however many sizes it needs. For the demo, `--plan 2` gives:
 
     Plan:
       Draw 1 icon to complete 2 more applications.
@@ -125,75 +172,118 @@ way, but the page keeps every application's pictures. These always stay:
 - **Every alias loop, and every picture under Incomplete,** so those two sections can have more than
   N entries.
 
-## What's proved, and what's tested
-The numbers are those of the rules in NOTES.md. The proofs cover calls that return. They start from
-indexes and requests that have been read, and end at the values that the report is written from.
-So it's only tested that every application's requests are read and passed on, and that the report
-and the page put those values into the right words.
+## What's proved, and what's only tested
+What's *proved* has been checked by Stet's prover for every input. What's *only tested* has been
+tried on examples and on random cases. The numbers below are those of the rules in NOTES.md.
 
-1. **The same indexes select the same icon.** Proved: the order of an index's icons, aliases and
-   drawings doesn't affect what a request gets, and an answer that's given before all the parents
-   are read is the one that reading them would give. Only tested: that the whole report and page are
-   the same if those, the applications or their requests are shuffled, and that the report is the
-   same whatever order files arrive in.
-2. **A timeout isn't a missing icon.** Proved: a request isn't called missing or shortened while a
-   parent is unread, or if a theme draws its name for that variant. A theme counts as read only
-   after a 200, its index is used as it was read, and a parent is passed over only after a 404 or
-   a 410. Only tested: that the right address is asked, and that a timeout is named in the report,
-   unless `--top` cuts its line.
-3. **Every loop is reported.** Proved: in the themes that were read, every alias loop is found,
-   with its whole chain. An alias that's overridden by a drawing or by a nearer theme's alias doesn't
-   count. Only tested: that each loop is written once, in full, in the report and on the page.
-4. **Drawing an icon keeps the list's promise.** Proved: if the artist adds drawings of a listed icon
-   that cover the listed sizes, scales and variants, and changes nothing else, then each application
-   that it's said to complete is complete. That holds even if some parents were unread. If the icon
-   has a warning, the drawings have to be for just the listed variant, and otherwise they may have no
-   variant. An icon has a warning just when it's an alias in a variant that isn't listed, and the
-   warning has that alias's target. Only tested: that no needed icon or application is left off the
-   list, whom an icon helps, and the ranking.
-5. **Parents are fetched only as needed.** Proved: a parent is fetched only while some request has
-   no answer, and fetching goes on until all have one or a parent can't be read. Parents come in the
-   order given above, none is forgotten, and none comes twice. Only tested: that a request waits for
-   a parent only when that parent could change its answer.
-6. **My files are safe.** Proved: a preview is saved only in a folder that was found to be empty, or
-   to have an earlier preview's .icon-coverage file. Only index.html and drawing-list.txt are ever
-   overwritten, and a file is removed only after it's been read and recognized as a picture that a
-   run saved. That relies on Stet's file library, and an edit made between the reading and the
-   removal is lost. Only tested: recognizing such a picture, whose name is the hash of its contents;
-   links and folders in the way; crashes; failing disks; and two runs at once.
-7. **A selected picture is sound and shown, marked as an XPM or reported, and costs no other.**
-   Proved: checking a picture never panics, whatever it holds. A reply that the HTTP client got
-   whole counts as an answer, even if it can't be used, unless its status says that the server is
-   busy. Only tested: which pictures are sound, that each is shown, marked or reported, that
-   checking one ends in good time, and that it gives up only after a batch with no answer.
-8. **A plan keeps its promise after any step.** Proved: if the artist adds drawings that cover the
-   lines of the steps so far, then each application that those steps name is complete, and so is
-   each that was complete before. As in rule 4, they may have no variant unless the icon has a
-   warning, and parents may be unread. Only tested: that a step names every application that it
-   completes, and that an icon comes once and has no needless sizes.
-9. **A plan keeps to N, and nothing else would fit.** Proved: it has at most N icons. Each incomplete
-   application that can be planned is either named in a step, or is listed as short and needs more
-   icons beyond the plan than are left of N. Icons are counted as in the drawing list, so a name
-   that's an alias in just one variant can count as two, even where one drawing would do. Only
-   tested: which application goes next, `--first`, the counts that are shown, the order of the lines,
-   the list of those that can't be planned, and that planning for 1,000 applications takes no longer
-   than the rest of their run.
-10. **`--top` alters no entry, and counts those that it hides.** Proved: a list that's cut keeps its
-    first N entries, unchanged, and the count is of all the others. Only tested: which lines are a
-    section's entries, and that the report and the page use the cut lists.
-11. **`--top` changes neither what's fetched, the plan nor the exit code.** This is only tested.
-12. **`--top` hides no loop or unread picture.** Proved: it cuts no picture from Incomplete. The
-    loops are only tested.
-13. **Nothing that a short application needs goes unsaid.** Proved: each of its requests that isn't
-    *own* has its size, scale and variant in a step or under the application's line, or else is for
-    an icon that the line counts. Only tested: that drawing all of those completes it, and that the
-    lines under it are in order and have nothing needless.
+The proofs have two limits. Unless they say otherwise, they cover only calls that return, so they
+don't rule out a crash or a hang. They also start from the indexes and requests that have been read,
+and end at the values that the report is written from. So reading the JSON, naming a bad entry in
+it, passing on every application's requests, and the wording of the report and the page are only
+tested.
 
-The choice among an icon's drawings is proved too. A light request never gets a dark drawing, or the
-other way round. A drawing made for the size and scale wins, or else the nearest in pixels. A tie
-goes to the larger, then to one made for the variant, then to one that isn't scalable.
+### Which drawing a request gets (rule 1)
+It's proved that the order of an index's icons, aliases and drawings doesn't affect what a request
+gets. An answer that's given before all the parents are read is the one that reading them would
+give.
 
-Any tie after that, how a name is shortened and which status is shown are only tested, against the
-plain model in src/model.tests. Reading JSON and naming an index's bad entry are only tested too.
+The choice among an icon's drawings is proved too, as step 5 of "How a name is resolved" gives it. A
+light request never gets a dark drawing, or the other way round.
 
-Checked at run time: it connects only to the two servers, and writes only in `--out`.
+It's only tested that the whole report and page stay the same when the indexes' entries, the
+applications or their requests are shuffled, and that the report is the same whatever order the
+files arrive in. Any tie that step 5 leaves, how a name is shortened and which column a request is
+counted in are only tested, against the plain model in src/model.tests.
+
+### A timeout isn't a missing icon (rule 2)
+It's proved that a request is neither called missing nor shortened while a parent is unread, or if a
+theme draws its name for that variant. A theme counts as read only after a reply with status 200,
+and its index is used as it was read. A parent is passed over only after a 404 or a 410.
+
+It's only tested that the right address is asked, and that the report names a timeout, unless
+`--top` cuts that line.
+
+### Every loop is reported (rule 3)
+It's proved that every alias loop in the themes that were read is found, with its whole chain. An
+alias doesn't count if a drawing or a nearer theme's alias overrides it.
+
+It's only tested that each loop is written once, in full, in the report and on the page.
+
+### The drawing list and the plan keep their promises (rules 4 and 8)
+Suppose that you add drawings of a listed icon that cover its listed sizes, scales and variants, and
+change nothing else. It's proved that each application that it's said to complete is then complete.
+
+The same is proved of a plan, wherever you stop. Once you've drawn the icons of the steps so far,
+each application that those steps name is complete, and so is each that was complete before.
+
+Both proofs hold even if some parents were unread. If an icon has a warning, your drawings have to
+be for just the listed variant, and otherwise they may have no variant. It's proved that an icon has
+a warning just when it's an alias in a variant that isn't listed, and that the warning gives that
+alias's target.
+
+It's only tested that the list leaves off no needed icon or application, that it says rightly whom
+an icon helps, and that it's ranked. It's also only tested that a step names every application that
+it completes, and that a plan has each icon once, with no needless sizes.
+
+### Parents are fetched only as needed (rule 5)
+It's proved that a parent is fetched only while some request has no answer, and that fetching goes
+on until all have one or a parent can't be read. The parents come in the order given above, none is
+forgotten, and none comes twice.
+
+It's only tested that a request waits for a parent only when that parent could change its answer.
+
+### Your files are safe (rule 6)
+It's proved that a preview is saved only in a folder that was found to be empty, or to have the
+.icon-coverage file that marks an earlier preview. Only index.html and drawing-list.txt are ever
+overwritten. A file is removed only after it's been read and recognized as a picture that a run
+saved. That relies on Stet's file library, and an edit made between the reading and the removal is
+lost.
+
+Recognizing such a picture by its name, which is the hash of its contents, is only tested. So is
+what happens with a link or a folder in the way, a crash, a failing disk, or two runs at once.
+
+While the program runs, Stet checks that it connects only to the two servers, and writes only in the
+`--out` folder.
+
+### One bad picture costs you no other (rule 7)
+It's proved that checking a picture never crashes the program, whatever the file holds. A reply that
+the HTTP client got whole counts as an answer from the server, even if it can't be used, unless its
+status says that the server is busy.
+
+It's only tested that the right pictures count as sound, that each is shown, marked as an XPM or
+reported, and that checking one ends in good time. It's also only tested that the program gives up
+on a server only after a batch of files gets no answer.
+
+### A plan keeps to N, and says what's left (rules 9 and 13)
+It's proved that a plan has at most N icons. Each incomplete application that can be planned is
+either named in a step, or is listed as short and needs more icons beyond the plan than are left of
+N. Icons are counted as in the drawing list, so a name that's an alias in just one variant can count
+as two, even where one drawing would do.
+
+It's also proved that nothing a short application needs goes unsaid. Each of its requests that isn't
+*own* has its size, scale and variant in a step or under the application's line, or else is for an
+icon that the line counts.
+
+The rest of a plan is only tested:
+
+- The next application is chosen as described above, with or without `--first`.
+- The counts, the order of the lines and the list of those that can't be planned are right.
+- Drawing all that a short application is said to need completes it, and the lines under it have
+  nothing needless.
+- Planning for 1,000 applications takes no longer than the rest of their run.
+
+### `--top` only shortens the report (rules 10, 11 and 12)
+It's proved that a list that's cut keeps its first N entries, unchanged, and that the count is of
+all the others. It's also proved that no picture is cut from Incomplete.
+
+It's only tested that the right lines make up each entry, that the report and the page use the cut
+lists, and that no loop is hidden. It's also only tested that `--top` changes neither what's
+fetched, nor the plan, nor the exit code.
+
+## Changing the program
+`stet test --scripts` runs the tests, and `stet prove` checks the proofs. NOTES.md has the rules
+that must always hold, and the smaller ones that this page leaves out.
+
+A module's own tests are beside it in src/. The tests in src/main.tests and src/scenes/ run the
+whole command against fake servers, with a file for each subject. Those in src/whole_run.tests
+compare random cases with the plain model, and the scripts in test/ run the built program.
