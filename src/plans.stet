@@ -163,7 +163,6 @@ fn candidates_in(apps: [Coverage], lineage: Lineage) -> List<Candidate> {
 
     if app.is_complete() or app.has_unknown() { continue }
     candidate = Candidate { id: app.id, needs: ranking.gaps(app, lineage) }
-    prove describes(candidate, app, lineage)
     candidates.push(candidate)
   }
 

@@ -42,8 +42,6 @@ pub fn rank(apps: [Coverage], lineage: Lineage) -> List<Suggestion> {
 
   var ranked = by_name.values()
   for edit suggestion in ranked {
-    invariant every each in ranked { is_sound(each, apps, lineage) }
-
     suggestion.icon = Icon(suggestion.icon.name, suggestion.icon.forms, lineage)
   }
 

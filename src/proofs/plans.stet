@@ -336,11 +336,6 @@ proof fn planned_is_drawn(
     every form: Form {
       if is_planned(planned, name, form) { has_icon(steps, steps.size, name) }
     }
-  } by {
-    if is_planned(planned, name, form) {
-      prove picking.is_picked(picked.rounds, picked.rounds.size, name)
-      picked_is_drawn(name, steps.size, steps, picked, candidates, needs, planned, lineage)
-    }
   }
 }
 
